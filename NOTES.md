@@ -1,0 +1,19 @@
+# Notes
+
+## Open questions about the spec
+- **How much damage should be repaired?** SPEC.md names changed case and added spaces, so only those
+  are. A token that lost a bracket or a digit is reported and never restored, even if just one span
+  is missing, since a wrong guess would put the wrong code in the text.
+- **Who owns a space beside a token?** One that's added inside the brackets is dropped. One that's
+  added outside them is kept, since it can't be told from a space that the translation needs.
+
+## Rules that must always hold
+1. If I shield a text and restore it straight away, I get exactly my text, and no complaints.
+2. A token is never something that my text already says, in any case or spacing.
+3. A token whose case or spacing was changed still comes back as its span.
+4. A damaged token never comes back as a span unless that's the only one it can stand for.
+5. I'm told of every token that's missing, repeated or invented.
+6. I'm always told if a closing tag lands before its opener, or if my pairs no longer nest.
+7. Tokens may move. If they all come back once and still nest, nothing is reported as a problem.
+
+## Other rules
