@@ -1,0 +1,79 @@
+import unicode
+
+test "every token of a text has the same width" {
+  expect Tokens("", 9).spell(8) == "[ZQX9]"
+  expect Tokens("", 10).spell(0) == "[ZQX10]"
+  expect Tokens("", 90).spell(89) == "[ZQX99]"
+  expect Tokens("", 91).spell(0) == "[ZQX100]"
+}
+
+test "the key isn't one that the text has, in any case or spacing" {
+  source = each("[ZQX1]", "zqx", "Z q\nX", "z\u{a0}q\u{200b}x")
+  expect Tokens(source, 1).spell(0) == "[ZQXV1]"
+}
+
+test "a text that's full of keys still gets a short one" {
+  var keys: List<Text> = ["ZQX"]
+  for _ in 0..7 {
+    keys = keys.flat_map(key => [key + "V", key + "Q", key + "X"])
+  }
+
+  expect Tokens(keys.join(" "), 1).key.size == 11
+  expect Tokens("ZQX" + "V".repeat(10_000), 1).key == "ZQXQ"
+}
+
+test "no other character changes case into a letter of a key" {
+  letters = key_stem + key_endings.join("")
+  var others = ""
+  for code in 128..0x20000 {
+    if Char.of(u32(code)) is some(char) { others.push_char(char) }
+  }
+
+  changed = squeeze(unicode.upper(others) + unicode.lower(others))
+  expect not changed.bytes.any(byte => letters.has(byte))
+}
+
+test "changed case and added spaces don't hide a token" {
+  piece = each(
+    "[ZQX12]",
+    "[zqx12]",
+    "[Zqx 12]",
+    "[ z Q x 1 2 ]",
+    "[ZQX\r\n\t12]",
+    "[\u{a0}ZQX\u{202f}12\u{3000}]",
+    "[ZQX\u{200b}12\u{200f}]",
+  )
+  expect Tokens("", 20).read(piece) == :issued(2)
+}
+
+test "a number that wasn't given out is invented" {
+  piece = each("[ZQX30]", "[ZQX9]", "[ZQX0]", "[ZQX012]", "[ZQX99999999999999999999999]")
+  expect Tokens("", 20).read(piece) == :invented
+}
+
+test "a token that loses or gains a digit doesn't turn into another" {
+  count = each(1, 9, 10, 90, 91, 200)
+  tokens = Tokens("", count)
+  for index in 0..count {
+    token = tokens.spell(index)
+    for at in 4..token.size - 1 {
+      expect tokens.read(token[..at] + token[at + 1..]) is not :issued(_)
+      expect tokens.read(token[..at + 1] + token[at..]) == :invented
+    }
+  }
+}
+
+test "other damage leaves a token garbled" {
+  piece =
+    each("[ZQX12", "[ZQX1 2 apples", "[ZQX]", "[ZQX-12]", "[ZQX1é2]", "[語ZQX12]", "[ZQX１２]")
+  expect Tokens("", 20).read(piece) == :garbled
+}
+
+test "other text is ordinary" {
+  expect Tokens("", 20).read(each("", "[", "[12]", "[ZQ12]", "ZQX12]", "[a ZQX12]")) == :ordinary
+}
+
+expect piece_size("[ab]c]") == 4
+expect piece_size("[ab[c]") == 3
+expect piece_size("[ab") == 3
+expect piece_size("ab[c]") == 2
