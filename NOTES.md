@@ -17,3 +17,5 @@
 7. Tokens may move. If they all come back once and still nest, nothing is reported as a problem.
 
 ## Other rules
+- Marks that overlap are refused and not merged, and so are empty ones, and pairs that don't nest in
+  the original. Spans that only touch are fine, and each gets its own token.
