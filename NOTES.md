@@ -19,3 +19,6 @@
 ## Other rules
 - Marks that overlap are refused and not merged, and so are empty ones, and pairs that don't nest in
   the original. Spans that only touch are fine, and each gets its own token.
+- Every copy of a repeated token is restored. A missing span isn't put back anywhere.
+- A token that lost its opening bracket or a letter of its key isn't recognized. Its span is
+  reported as missing, and what's left of it stays in the text.

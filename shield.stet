@@ -2,3 +2,69 @@
 // afterward.
 
 pub module
+
+import ./marks { Slot }
+import ./problems
+import ./tokens { Tokens, piece_size }
+
+pub type Span = marks.Span
+pub type Mark = marks.Mark
+pub type MarkError = marks.MarkError
+pub type Problem = problems.Problem
+
+// A text whose marked spans have been swapped for tokens. Send `text` to the outside process, and
+// pass its reply to `restore`.
+pub type Shielded { pub readonly text: Text, source: Text, slots: List<Slot>, tokens: Tokens }
+
+// The text can be trusted only if there are no problems.
+pub data Restored {
+  text: Text,
+  problems: List<Problem>,
+  // The spans whose tokens had their case or spacing changed, which does no harm.
+  repaired: List<Span>,
+}
+
+// Swaps each marked span for a token. The same text and marks always get the same tokens.
+pub fn protect(source: Str, marked: [Mark]) -> Shielded fails MarkError {
+  slots = marks.arrange(source, marked)
+  issued = Tokens(source, slots.size)
+
+  var text = "", done = 0
+  for index, slot in slots {
+    text.add(source[done..slot.span.start])
+    text.add(issued.spell(index))
+    done = slot.span.end
+  }
+
+  text.add(source[done..])
+  Shielded { text, source, slots, tokens: issued }
+}
+
+// Puts the spans back in place of their tokens, and reports what's wrong with those.
+pub fn Shielded.restore(self, reply: Str) -> Restored {
+  var text = "", order = List<Size>(), strays = List<Problem>(), repaired = List<Span>()
+  var rest = reply
+  while not rest.is_empty() {
+    piece = rest[..piece_size(rest)]
+    rest = rest[piece.size..]
+    match @tokens.read(piece) {
+      :issued(index) => {
+        span = @slots[index].span
+        order.push(index)
+        if piece != @tokens.spell(index) { repaired.push(span) }
+        text.add(@original(span))
+        continue
+      }
+      :invented => strays.push(:invented(text.size, piece))
+      :garbled => strays.push(:garbled(text.size))
+      :ordinary => {}
+    }
+
+    text.add(piece)
+  }
+
+  Restored { text, problems: problems.audit(@slots, order) + strays, repaired }
+}
+
+// Returns what the original text has at one of its marked spans.
+pub fn Shielded.original(self, span: Span) -> Str { @source[span.start..span.end] }

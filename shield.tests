@@ -1,0 +1,145 @@
+import unicode
+
+const acme = Span { start: 4, end: 8 }
+const make = Span { start: 14, end: 20 }
+
+fn sentence() -> Shielded {
+  protect("Get Acme with `make`.", [:single(acme), :single(make)])
+}
+
+test "spans are swapped for tokens, and come back" {
+  expect sentence().text == "Get [ZQX1] with [ZQX2]."
+  expect sentence().restore("Holen Sie [ZQX1] mit [ZQX2].")
+    == Restored { text: "Holen Sie Acme mit `make`.", problems: [], repaired: [] }
+}
+
+test "tokens may move" {
+  expect sentence().restore("[ZQX2]で[ZQX1]を入手")
+    == Restored { text: "`make`でAcmeを入手", problems: [], repaired: [] }
+}
+
+test "changed case and added spaces are repaired, and listed" {
+  expect sentence().restore("[ zqx\u{a0}1 ] , [ZQX2]")
+    == Restored { text: "Acme , `make`", problems: [], repaired: [acme] }
+}
+
+test "missing tokens are reported" {
+  expect sentence().restore("[ZQX2]").problems == [:missing(acme)]
+  expect sentence().restore("").problems == [:missing(acme), :missing(make)]
+}
+
+test "a repeated token is restored each time, and reported once" {
+  restored = sentence().restore("[ZQX1] [ZQX2] [zqx1][ZQX1]")
+  expect restored.text == "Acme `make` AcmeAcme"
+  expect restored.problems == [:repeated(acme, 3)]
+}
+
+test "an invented token is left in place, and reported with its offset" {
+  restored = sentence().restore("[ZQX1] [zqx 3] [ZQX2]")
+  expect restored.text == "Acme [zqx 3] `make`"
+  expect restored.problems == [:invented(5, "[zqx 3]")]
+}
+
+test "a garbled token isn't guessed at, and doesn't hide the next one" {
+  restored = sentence().restore("a [ZQX1 b [ZQX2]")
+  expect restored.text == "a [ZQX1 b `make`"
+  expect restored.problems == [:missing(acme), :garbled(2)]
+}
+
+test "a token that lost a digit could stand for several spans, so it isn't restored" {
+  shielded =
+    protect("abcdefghijkl", List.filled_by(12, at => :single(Span { start: at, end: at + 1 })))
+  restored = shielded.restore(shielded.text.replace("[ZQX12]", "[ZQX1]"))
+  expect restored.text == "ab[ZQX1]defghijkl"
+  expect restored.problems == [:missing(Span { start: 2, end: 3 }), :invented(2, "[ZQX1]")]
+}
+
+test "a text with no marks can still gain a token" {
+  expect protect("", []).restore("[ZQX1]").problems == [:invented(0, "[ZQX1]")]
+}
+
+test "a shielded text can be shielded again" {
+  inner = sentence()
+  outer = protect(inner.text, [:single(Span { start: 0, end: 3 })])
+  expect outer.text == "[ZQXV1] [ZQX1] with [ZQX2]."
+  expect inner.restore(outer.restore(outer.text).text).text == "Get Acme with `make`."
+}
+
+expect protect("ab", [:single(acme)]) fails :out_of_range(_)
+
+// Generated texts are made of these, so that they often come close to spelling a token.
+const fragments = [
+  "[",
+  "]",
+  "[ZQX",
+  "[ZQX1]",
+  "[zqx 7]",
+  "[zqxv 2]",
+  "z",
+  "Q",
+  "x",
+  "V",
+  "1",
+  " ",
+  "\u{200b}",
+  "ß",
+]
+
+type Fragment = Int where 0 <= it < fragments.size
+
+// Returns a text and its marks. A part's Bool says whether it's marked.
+fn build(parts: [(Fragment, Bool)]) -> (Text, List<Mark>) {
+  var source = "", marked = List<Mark>()
+  for (fragment, is_marked) in parts {
+    start = source.size
+    source.add(fragments[fragment])
+    if is_marked { marked.push(:single(Span { start, end: source.size })) }
+  }
+
+  (source, marked)
+}
+
+test "shielding and restoring gives the original" (parts: [(Fragment, Bool)], tail: Str) {
+  (head, marked) = build(parts)
+  shielded = protect(head + tail, marked)
+  expect shielded.restore(shielded.text)
+    == Restored { text: head + tail, problems: [], repaired: [] }
+}
+
+test "no token is in the text, in any case or spacing" (parts: [(Fragment, Bool)]) {
+  (source, marked) = build(parts)
+  shielded = protect(source, marked)
+  plain = unicode.upper(source).replace(" ", "").replace("\u{200b}", "")
+  for index in 0..marked.size {
+    token = shielded.tokens.spell(index)
+    expect shielded.text.count(token) == 1 and not plain.contains(token.trim_chars(ascii_set("[]")))
+  }
+}
+
+const spacings = ["", " ", "\n", "\u{a0}", "\u{200b}"]
+
+// Puts a space after each character, and changes its case, as `noise` says.
+fn rough_up(text: Str, noise: [u8]) -> Text {
+  var rough = ""
+  for at, char in text.char_list() {
+    choice = if noise.is_empty() { 0 } else { Int(noise[at % noise.size]) }
+    rough.add(if choice % 2 == 0 { unicode.lower("{char}") } else { unicode.upper("{char}") })
+    rough.add(spacings[choice % spacings.size])
+  }
+
+  rough
+}
+
+test "case and spaces never lose a token or make one" (parts: [(Fragment, Bool)], noise: [u8]) {
+  (source, marked) = build(parts)
+  shielded = protect(source, marked)
+  expect shielded.restore(rough_up(shielded.text, noise)).problems == []
+}
+
+test "any reply can be read" (reply: Str, parts: [(Fragment, Bool)]) {
+  restored = sentence().restore(build(parts).0 + reply)
+  for problem in restored.problems {
+    if problem is :invented(at, token) { expect restored.text[at..].starts_with(token) }
+    if problem is :garbled(at) { expect restored.text[at] == '[' }
+  }
+}
