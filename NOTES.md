@@ -22,3 +22,6 @@
 - Every copy of a repeated token is restored. A missing span isn't put back anywhere.
 - A token that lost its opening bracket or a letter of its key isn't recognized. Its span is
   reported as missing, and what's left of it stays in the text.
+- A pair may move into or out of another, as long as they still nest.
+- Crossing is only checked among pairs whose tags came back once and in order, since the others are
+  reported already. If pairs cross in many ways, at least one is reported, but maybe not all.

@@ -143,3 +143,14 @@ test "any reply can be read" (reply: Str, parts: [(Fragment, Bool)]) {
     if problem is :garbled(at) { expect restored.text[at] == '[' }
   }
 }
+
+test "a closing tag that lands before its opener is restored, and reported" {
+  opener = Span { start: 0, end: 3 }
+  closer = Span { start: 7, end: 11 }
+  shielded = protect("<b>bold</b>", [:pair(opener, closer)])
+  expect shielded.restore("[ZQX1]fett[ZQX2]").problems == []
+
+  restored = shielded.restore("[zqx 2]fett[ZQX1]")
+  expect restored.text == "</b>fett<b>"
+  expect restored.problems == [:closer_first(opener, closer)]
+}
