@@ -25,3 +25,6 @@
 - A pair may move into or out of another, as long as they still nest.
 - Crossing is only checked among pairs whose tags came back once and in order, since the others are
   reported already. If pairs cross in many ways, at least one is reported, but maybe not all.
+- A phrase is part of a longer word only where a digit or a letter that has case meets another. So
+  a name is found in Chinese text, which has no spaces.
+- A pattern with an empty text matches nothing, and nor does a delimiter that's never closed.

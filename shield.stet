@@ -4,12 +4,14 @@
 pub module
 
 import ./marks { Slot }
+import ./patterns
 import ./problems
 import ./tokens { Tokens, piece_size }
 
 pub type Span = marks.Span
 pub type Mark = marks.Mark
 pub type MarkError = marks.MarkError
+pub type Pattern = patterns.Pattern
 pub type Problem = problems.Problem
 
 // A text whose marked spans have been swapped for tokens. Send `text` to the outside process, and
@@ -23,6 +25,10 @@ pub data Restored {
   // The spans whose tokens had their case or spacing changed, which does no harm.
   repaired: List<Span>,
 }
+
+// Returns marks for `protect`. It searches from left to right, takes the longest match at each
+// place, and doesn't look inside a match.
+pub fn find_marks(source: Str, wanted: [Pattern]) -> List<Mark> { patterns.find(source, wanted) }
 
 // Swaps each marked span for a token. The same text and marks always get the same tokens.
 pub fn protect(source: Str, marked: [Mark]) -> Shielded fails MarkError {

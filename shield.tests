@@ -154,3 +154,8 @@ test "a closing tag that lands before its opener is restored, and reported" {
   expect restored.text == "</b>fett<b>"
   expect restored.problems == [:closer_first(opener, closer)]
 }
+
+test "marks can be found by patterns" {
+  source = "Get Acme with `make`."
+  expect find_marks(source, [:between("`", "`"), :phrase("Acme")]) == [:single(acme), :single(make)]
+}
