@@ -1,44 +1,71 @@
 // Finds the marks for the usual fragile things, so that a caller needn't count bytes.
 import unicode
 import ./marks { Mark, Span }
+import ./tags { Tag }
 
 // A pattern with an empty text in it matches nothing.
 pub type Pattern =
   | phrase(Text)         // This exact text, unless it's part of a longer word.
   | between(Text, Text)  // From one delimiter through the next of the other, such as ` and `.
+  | tags                 // HTML or XML tags. An opening tag and its closing tag make a pair.
 
 // Searches from left to right, and takes the longest match at each place. Nothing is looked for
-// inside a match, so the marks never overlap.
+// inside a match, so the marks never overlap. They're returned in the order that they start.
 pub fn find(source: Str, patterns: [Pattern]) -> List<Mark> {
   var by_first_byte = List.filled(256, List<Pattern>())
   for pattern in patterns {
     if first_byte(pattern) is some(byte) { by_first_byte[byte].push(pattern) }
   }
 
-  var found = List<Mark>(), start = 0
+  var found = List<Mark>(), found_tags = List<Tag>(), start = 0
+  finds_tags = patterns.has(:tags)
   while start < source.size {
-    var end = start
-    by_first_byte[source[start]].retain(pattern => {
-      match try_at(source, start, pattern) {
-        :ends_at(at) => end = max(end, at)
-        :not_here => {}
-        :never_again => return false
-      }
+    end = longest_match(source, start, edit by_first_byte[source[start]])
+    if end == start {
+      start += 1
+      continue
+    }
 
-      true
-    })
+    span = Span { start, end }
+    if finds_tags and tags.tag_at(source, start) is some(tag) and tag.span == span {
+      found_tags.push(tag)
+    } else {
+      found.push(:single(span))
+    }
 
-    if end > start { found.push(:single(Span { start, end })) }
-    start = max(end, start + 1)
+    start = end
   }
 
+  found.append(tags.pair_up(found_tags))
+  found.sort_by_int(mark => match mark {
+    :single(span) | :pair(span, _) => span.start
+  })
+
   found
+}
+
+// Returns where the longest match ends, or `start` if there's none. It drops the candidates that
+// can't match from here on.
+fn longest_match(source: Str, start: Size, edit candidates: List<Pattern>) -> Int {
+  var end: Int = start
+  candidates.retain(pattern => {
+    match try_at(source, start, pattern) {
+      :ends_at(at) => end = max(end, at)
+      :not_here => {}
+      :never_again => return false
+    }
+
+    true
+  })
+
+  end
 }
 
 fn first_byte(pattern: Pattern) -> u8? {
   match pattern {
     :phrase(phrase) => phrase.get(0)
     :between(open, close) => if close.is_empty() { none } else { open.get(0) }
+    :tags => '<'
   }
 }
 
@@ -57,6 +84,11 @@ fn try_at(source: Str, start: Size, pattern: Pattern) -> Attempt {
       inside = source[start..].strip_prefix(open) else return :not_here
       inside_size = inside.find_bytes(close) else return :never_again
       :ends_at(start + open.size + inside_size + close.size)
+    }
+    :tags => if tags.tag_at(source, start) is some(tag) {
+      :ends_at(tag.span.end)
+    } else {
+      :not_here
     }
   }
 }

@@ -34,3 +34,44 @@ test "unclosed delimiters don't make the search slow" {
 test "whatever is found can be protected" (source: Str, patterns: [Pattern]) {
   _ = marks.arrange(source, find(source, patterns))
 }
+
+test "tags are paired by name, in any case" {
+  expect found_in("<B>a<i>b</i><b>c</b></b >", [:tags]) == ["<B>…</b >", "<i>…</i>", "<b>…</b>"]
+}
+
+test "a tag with no partner stands alone" {
+  expect found_in("<p>a<br><p/></p></p><hr>", [:tags])
+    == ["<p>…</p>", "<br>", "<p/>", "</p>", "<hr>"]
+  expect found_in("<b><i></b></i>", [:tags]) == ["<b>…</b>", "<i>", "</i>"]
+}
+
+test "a quoted value may hold brackets" {
+  link = `<a title = "1 > 0" alt='<"' id=it's>`
+  expect found_in("{link}x</a>", [:tags]) == ["{link}…</a>"]
+}
+
+test "a < in prose isn't a tag" {
+  expect found_in("1 < 2 > 0, <3, a<b then <i>x</i> <a x=\"> </", [:tags]) == ["<i>…</i>"]
+}
+
+test "tags and other patterns don't look inside each other" {
+  patterns: List<Pattern> = [:tags, code, :phrase("Acme"), :between("<code>", "</code>")]
+  expect found_in("`<b>` <a id=Acme>Acme</a> <code><i></code>", patterns)
+    == ["`<b>`", "<a id=Acme>…</a>", "Acme", "<code><i></code>"]
+}
+
+test "unfinished and unmatched tags don't make the search slow" {
+  expect find(each("<a ", "<a x=\"", "<a x='<a y=\"", "<a").repeat(50_000), [:tags]) == []
+  expect find("<a>".repeat(20_000) + "</b>".repeat(20_000), [:tags]).size == 40_000
+}
+
+const fragments = [
+  "<a>", "</a>", "<b>", "</b>", "<a/>", "<a x=", "<", ">", "\"", "`", "é", "Go", " ",
+]
+
+type Fragment = Int where 0 <= it < fragments.size
+
+test "whatever is found in tangled markup can be protected" (parts: [Fragment]) {
+  source = parts.map(part => fragments[part]).join("")
+  _ = marks.arrange(source, find(source, [:tags, code, :phrase("Go"), :phrase("é")]))
+}
