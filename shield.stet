@@ -74,3 +74,17 @@ pub fn Shielded.restore(self, reply: Str) -> Restored {
 
 // Returns what the original text has at one of its marked spans.
 pub fn Shielded.original(self, span: Span) -> Str { @source[span.start..span.end] }
+
+// Says what's wrong in a sentence that quotes the spans. The problem has to be from this text.
+pub fn Shielded.describe(self, problem: Problem) -> Text {
+  match problem {
+    :missing(span) => "{@quote(span)} is missing"
+    :repeated(span, count) => "{@quote(span)} came back {count} times"
+    :closer_first(opener, closer) => "{@quote(closer)} came back before {@quote(opener)}"
+    :crossed(outer, inner) => "{@quote(outer)} now closes while {@quote(inner)} is open"
+    :invented(at, token) => "the token {token} at byte {at} of the result was never given out"
+    :garbled(at) => "the token at byte {at} of the result can't be read"
+  }
+}
+
+fn Shielded.quote(self, span: Span) -> Text { "\"{@original(span)}\" (bytes {span})" }

@@ -159,3 +159,17 @@ test "marks can be found by patterns" {
   source = "Get Acme with `make`."
   expect find_marks(source, [:between("`", "`"), :phrase("Acme")]) == [:single(acme), :single(make)]
 }
+
+test "each problem can be described" {
+  source = "<a><b></b></a><i></i><br><hr>"
+  shielded = protect(source, find_marks(source, [:tags]))
+  restored = shielded.restore("[ZQX1][ZQX2][ZQX4][ZQX3][ZQX6][ZQX5][ZQX7][ZQX7][ZQX9][ZQX8")
+  expect restored.problems.map(problem => shielded.describe(problem)) == [
+    `"<br>" (bytes 21..25) came back 2 times`,
+    `"<hr>" (bytes 25..29) is missing`,
+    `"</i>" (bytes 17..21) came back before "<i>" (bytes 14..17)`,
+    `"<a>" (bytes 0..3) now closes while "<b>" (bytes 3..6) is open`,
+    "the token [ZQX9] at byte 29 of the result was never given out",
+    "the token at byte 35 of the result can't be read",
+  ]
+}
