@@ -15,12 +15,28 @@ pub type Problem =
 pub fn audit(slots: [Slot], order: [Size]) -> List<Problem> {
   require every index in order { index < slots.size }
 
+  claim reports_miscounts(slots, order, result)
+  claim reports_early_closers(slots, order, result)
+
+  // Nothing harmful goes unreported, and nothing harmless is reported.
+  claim result.is_empty()
+    == (has_each_once(slots, order) and opens_first(slots, order) and nests(slots, order))
+
+  prove if has_each_once(slots, order) {
+    opens_first(slots, order) == not any at in 0..order.size { is_late_opener(slots, order, at) }
+  } by {
+    early_means_reversed(slots, order)
+  }
+
   counts = tally(slots.size, order)
   miscounts(slots, counts) + early_closers(slots, order) + crossed_pairs(slots, order, counts)
 }
 
 fn tally(slot_count: Size, order: [Size]) -> List<Size> {
   require every index in order { index < slot_count }
+
+  claim result.size == slot_count
+    and every index, count in result { count == order.count_of(index) }
 
   var counts = List<Size>.filled(slot_count, 0)
   for index in order { counts[index] += 1 }
@@ -30,6 +46,13 @@ fn tally(slot_count: Size, order: [Size]) -> List<Size> {
 
 fn miscounts(slots: [Slot], counts: [Size]) -> List<Problem> {
   require counts.size == slots.size
+
+  claim every index, count in counts {
+    (if count == 0 { result.has(:missing(slots[index].span)) })
+      and if count > 1 { result.has(:repeated(slots[index].span, count)) }
+  }
+
+  claim result.is_empty() == every count in counts { count == 1 }
 
   var found = List<Problem>()
   for index, count in counts {
@@ -43,9 +66,33 @@ fn miscounts(slots: [Slot], counts: [Size]) -> List<Problem> {
 // A closer is early if it's still waiting for an opener when one comes. That holds for a repeated
 // tag too, so <b></b></b><b> has an early closer and <b></b><b></b> doesn't.
 fn early_closers(slots: [Slot], order: [Size]) -> List<Problem> {
+  claim reports_early_closers(slots, order, result)
+  claim if not result.is_empty() {
+    any at in 0..order.size { is_late_opener(slots, order, at) }
+  }
+
   var found = List<Problem>(), seen = List<Size>.filled(slots.size, 0)
   var is_reported = List.filled(slots.size, false)
-  for index in order {
+  for at, index in order {
+    invariant seen.size == slots.size and is_reported.size == slots.size
+    invariant every other, count in seen { count == order[..at].count_of(other) }
+    invariant every other, slot in slots {
+      if is_reported[other] {
+        slot.closer is some(closer)
+          and closer < slots.size
+          and found.has(:closer_first(slot.span, slots[closer].span))
+      }
+    }
+
+    invariant every done in 0..at {
+      order[done] < slots.size
+        and if is_late_opener(slots, order, done) { is_reported[order[done]] }
+    }
+
+    invariant if not found.is_empty() {
+      any done in 0..at { is_late_opener(slots, order, done) }
+    }
+
     if slots[index].closer is some(closer)
         and seen[closer] > seen[index]
         and not is_reported[index] {
@@ -62,18 +109,157 @@ fn early_closers(slots: [Slot], order: [Size]) -> List<Problem> {
 // Only pairs that came back once and in order take part. Any other has no clear extent, and is
 // reported for that.
 fn crossed_pairs(slots: [Slot], order: [Size], counts: [Size]) -> List<Problem> {
-  var positions = List<Size>.filled(slots.size, 0)
-  for at, index in order { positions[index] = at }
+  proved require is_tally(slots, order, counts)
 
+  claim if has_each_once(slots, order) { result.is_empty() == nests(slots, order) }
+
+  extents = whole_pairs(slots, order, counts)
+  nesting.crossings(extents).map(((a, b)) => {
+    Problem.crossed(slots[order[extents[a].from]].span, slots[order[extents[b].from]].span)
+  })
+}
+
+fn whole_pairs(slots: [Slot], order: [Size], counts: [Size]) -> List<Extent> {
+  proved require is_tally(slots, order, counts)
+
+  claim nesting.is_in_order(result)
+  claim every extent in result {
+    0 <= extent.from < extent.to < order.size and is_pair(slots, order, extent.from, extent.to)
+  }
+
+  claim if has_each_once(slots, order) {
+    every to in 0..order.size {
+      every from in 0..to {
+        if is_pair(slots, order, from, to) { result.has(Extent { from, to }) }
+      }
+    }
+  }
+
+  positions = last_positions(slots.size, order)
   var extents = List<Extent>()
   for at, index in order {
+    invariant nesting.is_in_order(extents)
+    invariant every extent in extents {
+      extent.from < at
+        and 0 <= extent.from < extent.to < order.size
+        and is_pair(slots, order, extent.from, extent.to)
+    }
+
+    invariant if has_each_once(slots, order) {
+      every to in 0..order.size {
+        every from in 0..at {
+          if from < to and is_pair(slots, order, from, to) { extents.has(Extent { from, to }) }
+        }
+      }
+    }
+
     closer = slots[index].closer else continue
     if counts[index] == 1 and counts[closer] == 1 and at < positions[closer] {
       extents.push(Extent { from: at, to: positions[closer] })
     }
   }
 
-  nesting.crossings(extents).map(((a, b)) => {
-    Problem.crossed(slots[order[extents[a].from]].span, slots[order[extents[b].from]].span)
-  })
+  extents
+}
+
+fn last_positions(slot_count: Size, order: [Size]) -> List<Size> {
+  claim result.size == slot_count
+  claim every index in 0..slot_count {
+    if order.count_of(index) > 0 { result[index] < order.size and order[result[index]] == index }
+  }
+
+  claim every at, index in order {
+    index < slot_count and if order.count_of(index) == 1 { result[index] == at }
+  }
+
+  var positions = List<Size>.filled(slot_count, 0)
+  for at, index in order {
+    invariant positions.size == slot_count
+    invariant every other in 0..slot_count {
+      if order[..at].count_of(other) > 0 {
+        positions[other] < at and order[positions[other]] == other
+      }
+    }
+
+    invariant every done in 0..at {
+      order[done] < slot_count
+        and if order[..at].count_of(order[done]) == 1 { positions[order[done]] == done }
+    }
+
+    positions[index] = at
+  }
+
+  positions
+}
+
+// The claims are written in terms of these definitions.
+
+pub spec fn reports_miscounts(slots: [Slot], order: [Size], problems: [Problem]) -> Bool {
+  every index, slot in slots {
+    count = order.count_of(index)
+    (if count == 0 { problems.has(:missing(slot.span)) })
+      and if count > 1 { problems.has(:repeated(slot.span, count)) }
+  }
+}
+
+// More of this opener's closers than of itself have come before it.
+spec fn is_late_opener(slots: [Slot], order: [Size], at: Int) -> Bool {
+  slots[order[at]].closer is some(closer)
+    and order[..at].count_of(closer) > order[..at].count_of(order[at])
+}
+
+pub spec fn reports_early_closers(slots: [Slot], order: [Size], problems: [Problem]) -> Bool {
+  every at, index in order {
+    if is_late_opener(slots, order, at) and slots[index].closer is some(closer) {
+      problems.has(:closer_first(slots[index].span, slots[closer].span))
+    }
+  }
+}
+
+spec fn is_tally(slots: [Slot], order: [Size], counts: [Size]) -> Bool {
+  counts.size == slots.size and every index, count in counts { count == order.count_of(index) }
+}
+
+pub spec fn has_each_once(slots: [Slot], order: [Size]) -> Bool {
+  every index in 0..slots.size { order.count_of(index) == 1 }
+}
+
+// The tokens at these two positions are a pair's opener and its closer.
+spec fn is_pair(slots: [Slot], order: [Size], opener_at: Int, closer_at: Int) -> Bool {
+  slots[order[opener_at]].closer == order[closer_at]
+}
+
+pub spec fn opens_first(slots: [Slot], order: [Size]) -> Bool {
+  every later in 0..order.size {
+    every earlier in 0..later { not is_pair(slots, order, later, earlier) }
+  }
+}
+
+// No four tokens are in the order <a> <b> </a> </b>.
+pub spec fn nests(slots: [Slot], order: [Size]) -> Bool {
+  every d in 0..order.size {
+    every c in 0..d {
+      every b in 0..c {
+        every a in 0..b {
+          not (is_pair(slots, order, a, c) and is_pair(slots, order, b, d))
+        }
+      }
+    }
+  }
+}
+
+proof fn early_means_reversed(slots: [Slot], order: [Size]) {
+  require every index in order { index < slots.size }
+  require has_each_once(slots, order)
+
+  claim opens_first(slots, order)
+    == not any at in 0..order.size { is_late_opener(slots, order, at) }
+
+  prove every at in 0..order.size { order[..at].count_of(order[at]) == 0 } by {
+    prove order == order[..at] + [order[at]] + order[at + 1..]
+  }
+
+  prove every later in 0..order.size {
+    every earlier in 0..later { order[..later].count_of(order[earlier]) > 0 }
+  }
 }
