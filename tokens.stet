@@ -13,6 +13,7 @@ const digits = ascii_set("0123456789")
 // The tokens for one text. They're numbered from `first`, which gives every number the same width.
 // So a token that loses or gains a digit never turns into another one.
 pub type Tokens { key: Text, first: Int, pub readonly count: Size }
+  claim 1 <= @first <= 1 << 60 and is_key(@key)
 
 pub type Reading =
   | ordinary      // It isn't a token.
@@ -22,6 +23,8 @@ pub type Reading =
 
 // Chooses `count` tokens that can't be mistaken for any part of `source`.
 pub fn Tokens.new(source: Str, count: Size) -> Tokens {
+  claim result.count == count and result.avoids(source)
+
   var first = 1
   while 9 * first < count { first *= 10 }
 
@@ -31,6 +34,8 @@ pub fn Tokens.new(source: Str, count: Size) -> Tokens {
 // Adding the rarest ending leaves at most a third of the key's occurrences, so even a text that's
 // full of keys gets a short one.
 fn unused_key(source: Str) -> Text {
+  claim is_key(result) and not squeezed_form(source).contains(result)
+
   squeezed = squeeze(source)
   var key: Text = key_stem
   while squeezed.contains(key) {
@@ -44,6 +49,8 @@ fn unused_key(source: Str) -> Text {
 pub fn Tokens.spell(self, index: Size) -> Text {
   require index < @count
 
+  claim result == @spelling(index)
+
   "[{@key}{@first + index}]"
 }
 
@@ -52,26 +59,46 @@ pub fn Tokens.spell(self, index: Size) -> Text {
 pub fn piece_size(text: [u8]) -> Size {
   require text.size > 0
 
+  claim is_first_piece(text, result)
+
   at = 1 + (text[1..].find_in(brackets) else return text.size)
   if text[at] == ']' { at + 1 } else { at }
 }
 
 pub fn Tokens.read(self, piece: Str) -> Reading {
+  // A piece is read as a token only if it differs from it in nothing but case and spacing.
+  claim if result is :issued(index) { index < @count and squeezed_form(piece) == @spelling(index) }
+  claim every index in 0..@count {
+    if piece.get(0) == '[' and squeezed_form(piece) == @spelling(index) and is_plain_ascii(piece) {
+      result is :issued(found) and found == index
+    }
+  }
+
+  claim if @avoids(piece) { result is :ordinary }
+
   if piece.get(0) != '[' { return :ordinary }
   squeezed = squeeze(piece)
   after_key = squeezed.bytes[1..].strip_prefix(@key) else return :ordinary
   numeral = after_key.strip_suffix("]") else return :garbled
   if numeral.is_empty() or not numeral.all(byte => digits.has(byte)) { return :garbled }
-  if not piece.chars.all(char => Int(char) is '!'..='~' or is_spacing(char)) { return :garbled }
+  if has_foreign_chars(piece) { return :garbled }
 
   number = numeral.parse_digits(10) else return :invented
   if numeral[0] == '0' or number < @first or number - @first >= @count { return :invented }
+
+  proof one_decimal(numeral)
+  prove numeral == decimal(number)
+  prove piece.bytes == ['['] + piece.bytes[1..]
+  prove squeezed.bytes == ['['] + squeezed_form(piece.bytes[1..])
+  prove squeezed.bytes == ['['] + @key.bytes + numeral + [']']
   :issued(number - @first)
 }
 
 // Keeps just the visible ASCII characters, in capitals. Changed case and added spaces make no
 // difference to the result.
 fn squeeze(text: Str) -> Text {
+  claim result == squeezed_form(text)
+
   var squeezed = ""
   for byte in text.bytes {
     if byte is '!'..='~' { squeezed.push(byte.upper_ascii()) }
@@ -80,5 +107,77 @@ fn squeeze(text: Str) -> Text {
   squeezed
 }
 
+// Whether `squeeze` would drop anything that isn't a space.
+fn has_foreign_chars(piece: Str) -> Bool {
+  claim if is_plain_ascii(piece) { not result }
+
+  if piece.bytes.all(byte => byte is ' '..='~') { return false }
+  piece.chars.any(char => char is not '!'..='~' and not is_spacing(char))
+}
+
 // Translators also add characters that have no width, such as U+200B and the marks of direction.
 fn is_spacing(char: Char) -> Bool { char.is_space() or unicode.is_default_ignorable(char) }
+
+// The claims are written in terms of these definitions.
+
+pub spec fn squeezed_form(text: [u8]) -> [u8] {
+  text
+    .filter(byte => '!' <= byte <= '~')
+    .map(byte => if 'a' <= byte <= 'z' { byte - 32 } else { byte })
+}
+
+pub spec fn is_plain_ascii(text: [u8]) -> Bool {
+  every byte in text { ' ' <= byte <= '~' }
+}
+
+spec fn is_key(key: [u8]) -> Bool {
+  key.size > 0 and every byte in key { 'A' <= byte <= 'Z' }
+}
+
+pub spec fn Tokens.spelling(self, index: Int) -> [u8] {
+  ['['] + @key.bytes + decimal(@first + index) + [']']
+}
+
+// The text doesn't have the tokens' key, in any case or spacing.
+pub spec fn Tokens.avoids(self, text: [u8]) -> Bool { not squeezed_form(text).contains(@key) }
+
+pub spec fn is_first_piece(text: [u8], size: Int) -> Bool {
+  1 <= size <= text.size
+    and (every at in 1..size { text[at] != '[' and (text[at] != ']' or at == size - 1) })
+    and (size == text.size or text[size] == '[' or (size > 1 and text[size - 1] == ']'))
+}
+
+// So a damaged token can't stand for two spans.
+pub proof fn tokens_differ(tokens: Tokens, a: Size, b: Size) {
+  claim if squeezed_form(tokens.spelling(a)) == squeezed_form(tokens.spelling(b)) { a == b }
+
+  spelling_is_squeezed(tokens, a)
+  spelling_is_squeezed(tokens, b)
+  decimal_back(tokens.first + a)
+  decimal_back(tokens.first + b)
+}
+
+pub proof fn spelling_is_squeezed(tokens: Tokens, index: Size) {
+  claim squeezed_form(tokens.spelling(index)) == tokens.spelling(index)
+  claim is_plain_ascii(tokens.spelling(index))
+
+  number_reads_back(tokens.first + index, 0)
+}
+
+pub proof fn token_is_a_piece(tokens: Tokens, index: Size, rest: [u8], size: Int) {
+  require is_first_piece(tokens.spelling(index) + rest, size)
+
+  claim size == tokens.spelling(index).size
+
+  number_reads_back(tokens.first + index, 0)
+}
+
+pub proof fn avoids_every_part(tokens: Tokens, text: [u8], start: Int, end: Int) {
+  require 0 <= start <= end <= text.size, tokens.avoids(text)
+
+  claim tokens.avoids(text[start..end])
+
+  prove text == text[..start] + text[start..end] + text[end..]
+  prove squeezed_form(text)
+    == squeezed_form(text[..start]) + squeezed_form(text[start..end]) + squeezed_form(text[end..])
+}
