@@ -37,6 +37,8 @@ pub data Slot { span: Span, closer: Size? = none }
 
 // Checks the marks, which may be in any order, and returns their spans in the order of the text.
 pub fn arrange(source: Str, marks: [Mark]) -> List<Slot> fails MarkError {
+  claim if succeeds { are_apart(result, source.size) and are_nested(result) }
+
   var spans = List<Span>(), pairs = List<(Span, Span)>()
   for mark in marks {
     match mark {
@@ -50,18 +52,26 @@ pub fn arrange(source: Str, marks: [Mark]) -> List<Slot> fails MarkError {
 
   spans.sort_by_int(span => span.start)
   check_spans(source, spans)
-  pairs.sort_by_int(((opener, _)) => opener.start)
-  check_pairs(pairs)
 
   var slots = spans.map(span => Slot { span })
   for (opener, closer) in pairs {
+    invariant slots.size == spans.size and every index, slot in slots { slot.span == spans[index] }
+
     slots[index_of(spans, opener)].closer = index_of(spans, closer)
   }
 
+  check_pairs(slots)
   slots
 }
 
 fn check_spans(source: Str, sorted: [Span]) fails MarkError {
+  claim if succeeds {
+    every index, span in sorted {
+      0 <= span.start < span.end <= source.size
+        and if index > 0 { sorted[index - 1].end <= span.start }
+    }
+  }
+
   for index, span in sorted {
     if span.start < 0 or span.end > source.size or span.start > span.end {
       fail :out_of_range(span)
@@ -74,15 +84,47 @@ fn check_spans(source: Str, sorted: [Span]) fails MarkError {
 }
 
 // Pairs that are wrong from the start would be reported as damage, even if nothing touched them.
-fn check_pairs(sorted: [(Span, Span)]) fails MarkError {
-  for (opener, closer) in sorted {
-    if closer.start < opener.start { fail :closer_first(opener, closer) }
+fn check_pairs(slots: [Slot]) fails MarkError {
+  claim if succeeds { are_nested(slots) }
+
+  var extents = List<Extent>()
+  for index, slot in slots {
+    invariant nesting.is_in_order(extents) and every extent in extents { extent.from < index }
+    invariant every done in 0..index {
+      if slots[done].closer is some(closer) {
+        done <= closer and extents.has(Extent { from: done, to: closer })
+      }
+    }
+
+    closer = slot.closer else continue
+    if closer < index { fail :closer_first(slot.span, slots[closer].span) }
+    extents.push(Extent { from: index, to: closer })
   }
 
-  extents = sorted.map(((opener, closer)) => Extent { from: opener.start, to: closer.start })
-  if nesting.crossings(extents).first() is some((a, b)) { fail :crossed(sorted[a].0, sorted[b].0) }
+  if nesting.crossings(extents).first() is some((a, b)) {
+    fail :crossed(slots[extents[a].from].span, slots[extents[b].from].span)
+  }
 }
 
 fn index_of(sorted: [Span], span: Span) -> Size {
   sorted.partition_point(other => other.start < span.start)
+}
+
+// The claims are written in terms of these definitions.
+
+pub spec fn are_apart(slots: [Slot], text_size: Int) -> Bool {
+  every index, slot in slots {
+    0 <= slot.span.start < slot.span.end <= text_size
+      and if index > 0 { slots[index - 1].span.end <= slot.span.start }
+  }
+}
+
+pub spec fn are_nested(slots: [Slot]) -> Bool {
+  every inner, slot in slots {
+    if slot.closer is some(closer) {
+      inner <= closer and every outer in 0..inner {
+        not (slots[outer].closer is some(end) and inner < end < closer)
+      }
+    }
+  }
 }

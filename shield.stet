@@ -3,6 +3,8 @@
 
 pub module
 
+part proofs/shield
+
 import ./marks { Slot }
 import ./patterns
 import ./problems
@@ -17,6 +19,9 @@ pub type Problem = problems.Problem
 // A text whose marked spans have been swapped for tokens. Send `text` to the outside process, and
 // pass its reply to `restore`.
 pub type Shielded { pub readonly text: Text, source: Text, slots: List<Slot>, tokens: Tokens }
+  claim @tokens.count == @slots.size and @tokens.avoids(@source)
+  claim marks.are_apart(@slots, @source.size) and marks.are_nested(@slots)
+  claim @text == shielded_from(@source, @slots, @tokens, 0, 0)
 
 // The text can be trusted only if there are no problems.
 pub data Restored {
@@ -32,11 +37,17 @@ pub fn find_marks(source: Str, wanted: [Pattern]) -> List<Mark> { patterns.find(
 
 // Swaps each marked span for a token. The same text and marks always get the same tokens.
 pub fn protect(source: Str, marked: [Mark]) -> Shielded fails MarkError {
+  claim if succeeds { result.source == source }
+
   slots = marks.arrange(source, marked)
   issued = Tokens(source, slots.size)
 
   var text = "", done = 0
   for index, slot in slots {
+    invariant is_in_gap(source, slots, index, done)
+    invariant text.bytes + shielded_from(source, slots, issued, index, done)
+      == shielded_from(source, slots, issued, 0, 0)
+
     text.add(source[done..slot.span.start])
     text.add(issued.spell(index))
     done = slot.span.end
@@ -48,10 +59,26 @@ pub fn protect(source: Str, marked: [Mark]) -> Shielded fails MarkError {
 
 // Puts the spans back in place of their tokens, and reports what's wrong with those.
 pub fn Shielded.restore(self, reply: Str) -> Restored {
+  // Shielding and immediately restoring gives the original exactly, with nothing to report.
+  claim if reply == @text {
+    result.text == @source and result.problems.is_empty() and result.repaired.is_empty()
+  }
+
   var text = "", order = List<Size>(), strays = List<Problem>(), repaired = List<Span>()
   var rest = reply
   while not rest.is_empty() {
+    invariant if reply == @text {
+      is_in_gap(@source, @slots, order.size, text.size)
+        and text.bytes == @source.bytes[..text.size]
+        and rest.bytes == shielded_from(@source, @slots, @tokens, order.size, text.size)
+    }
+
+    invariant if reply == @text {
+      is_unmoved(order) and strays.is_empty() and repaired.is_empty()
+    }
+
     piece = rest[..piece_size(rest)]
+    proof if reply == @text { next_piece(self, order.size, text.size, piece.size) }
     rest = rest[piece.size..]
     match @tokens.read(piece) {
       :issued(index) => {
@@ -69,6 +96,7 @@ pub fn Shielded.restore(self, reply: Str) -> Restored {
     text.add(piece)
   }
 
+  proof if reply == @text { unmoved_is_sound(@slots, order) }
   Restored { text, problems: problems.audit(@slots, order) + strays, repaired }
 }
 
