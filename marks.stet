@@ -55,8 +55,6 @@ pub fn arrange(source: Str, marks: [Mark]) -> List<Slot> fails MarkError {
 
   var slots = spans.map(span => Slot { span })
   for (opener, closer) in pairs {
-    invariant slots.size == spans.size and every index, slot in slots { slot.span == spans[index] }
-
     slots[index_of(spans, opener)].closer = index_of(spans, closer)
   }
 

@@ -24,11 +24,8 @@ pub fn crossings(extents: [Extent]) -> List<(Size, Size)> {
       every (a, b) in found { a < b < extents.size and crosses(extents[a], extents[b]) }
     }
 
-    invariant if is_in_order(extents) and found.is_empty() { all_nest(extents[..index]) }
+    // Until a crossing is found, the top of the stack closes first, so only it needs to be tested.
     invariant if found.is_empty() { is_chain(extents, open) }
-    invariant if is_in_order(extents) and index < extents.size {
-      holds_all_open(extents, open, index)
-    }
 
     while open.last() is some(top) and extents[top].to <= extent.from {
       invariant every earlier in open { earlier < index }

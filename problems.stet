@@ -74,7 +74,6 @@ fn early_closers(slots: [Slot], order: [Size]) -> List<Problem> {
   var found = List<Problem>(), seen = List<Size>.filled(slots.size, 0)
   var is_reported = List.filled(slots.size, false)
   for at, index in order {
-    invariant seen.size == slots.size and is_reported.size == slots.size
     invariant every other, count in seen { count == order[..at].count_of(other) }
     invariant every other, slot in slots {
       if is_reported[other] {
@@ -82,15 +81,6 @@ fn early_closers(slots: [Slot], order: [Size]) -> List<Problem> {
           and closer < slots.size
           and found.has(:closer_first(slot.span, slots[closer].span))
       }
-    }
-
-    invariant every done in 0..at {
-      order[done] < slots.size
-        and if is_late_opener(slots, order, done) { is_reported[order[done]] }
-    }
-
-    invariant if not found.is_empty() {
-      any done in 0..at { is_late_opener(slots, order, done) }
     }
 
     if slots[index].closer is some(closer)
@@ -173,21 +163,7 @@ fn last_positions(slot_count: Size, order: [Size]) -> List<Size> {
   }
 
   var positions = List<Size>.filled(slot_count, 0)
-  for at, index in order {
-    invariant positions.size == slot_count
-    invariant every other in 0..slot_count {
-      if order[..at].count_of(other) > 0 {
-        positions[other] < at and order[positions[other]] == other
-      }
-    }
-
-    invariant every done in 0..at {
-      order[done] < slot_count
-        and if order[..at].count_of(order[done]) == 1 { positions[order[done]] == done }
-    }
-
-    positions[index] = at
-  }
+  for at, index in order { positions[index] = at }
 
   positions
 }
@@ -255,9 +231,7 @@ proof fn early_means_reversed(slots: [Slot], order: [Size]) {
   claim opens_first(slots, order)
     == not any at in 0..order.size { is_late_opener(slots, order, at) }
 
-  prove every at in 0..order.size { order[..at].count_of(order[at]) == 0 } by {
-    prove order == order[..at] + [order[at]] + order[at + 1..]
-  }
+  prove every at in 0..order.size { order[..at].count_of(order[at]) == 0 }
 
   prove every later in 0..order.size {
     every earlier in 0..later { order[..later].count_of(order[earlier]) > 0 }

@@ -44,7 +44,6 @@ pub fn protect(source: Str, marked: [Mark]) -> Shielded fails MarkError {
 
   var text = "", done = 0
   for index, slot in slots {
-    invariant is_in_gap(source, slots, index, done)
     invariant text.bytes + shielded_from(source, slots, issued, index, done)
       == shielded_from(source, slots, issued, 0, 0)
 

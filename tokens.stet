@@ -153,8 +153,6 @@ pub proof fn tokens_differ(tokens: Tokens, a: Size, b: Size) {
 
   spelling_is_squeezed(tokens, a)
   spelling_is_squeezed(tokens, b)
-  decimal_back(tokens.first + a)
-  decimal_back(tokens.first + b)
 }
 
 pub proof fn spelling_is_squeezed(tokens: Tokens, index: Size) {
@@ -164,20 +162,11 @@ pub proof fn spelling_is_squeezed(tokens: Tokens, index: Size) {
   number_reads_back(tokens.first + index, 0)
 }
 
-pub proof fn token_is_a_piece(tokens: Tokens, index: Size, rest: [u8], size: Int) {
-  require is_first_piece(tokens.spelling(index) + rest, size)
-
-  claim size == tokens.spelling(index).size
-
-  number_reads_back(tokens.first + index, 0)
-}
-
 pub proof fn avoids_every_part(tokens: Tokens, text: [u8], start: Int, end: Int) {
   require 0 <= start <= end <= text.size, tokens.avoids(text)
 
   claim tokens.avoids(text[start..end])
 
-  prove text == text[..start] + text[start..end] + text[end..]
   prove squeezed_form(text)
     == squeezed_form(text[..start]) + squeezed_form(text[start..end]) + squeezed_form(text[end..])
 }

@@ -48,11 +48,8 @@ proof fn next_piece(shielded: Shielded, index: Int, at: Int, size: Int) {
   if at == end {
     after = shielded_from(source, slots, issued, index + 1, slots[index].span.end)
     prove rest == issued.spelling(index) + after
-    tokens.token_is_a_piece(issued, index, after, size)
     tokens.spelling_is_squeezed(issued, index)
   } else {
-    prove if index < slots.size { rest[end - at] == '[' }
-    prove at + size <= end
     tokens.avoids_every_part(issued, source, at, at + size)
   }
 }
