@@ -20,8 +20,8 @@
 - Marks that overlap are refused and not merged, and so are empty ones, and pairs that don't nest in
   the original. Spans that only touch are fine, and each gets its own token.
 - Every copy of a repeated token is restored. A missing span isn't put back anywhere.
-- A token that lost its opening bracket or a letter of its key isn't recognized. Its span is
-  reported as missing, and what's left of it stays in the text.
+- What remains of a garbled token stays in the text, and its span is reported as missing too. If the
+  key itself was misspelled, or lost its bracket and gained a space, the span is only missing.
 - A pair may move into or out of another, as long as they still nest.
 - Crossing is only checked among pairs whose tags came back once and in order, since the others are
   reported already. If pairs cross in many ways, at least one is reported, but maybe not all.

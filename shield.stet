@@ -89,7 +89,7 @@ pub fn Shielded.restore(self, reply: Str) -> Restored {
       }
       :invented => strays.push(:invented(text.size, piece))
       :garbled => strays.push(:garbled(text.size))
-      :ordinary => {}
+      :ordinary => for at in @tokens.loose_keys(piece) { strays.push(:garbled(text.size + at)) }
     }
 
     text.add(piece)

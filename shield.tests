@@ -46,6 +46,13 @@ test "a garbled token isn't guessed at, and doesn't hide the next one" {
   expect restored.problems == [:missing(acme), :garbled(2)]
 }
 
+test "a token whose brackets were lost or changed isn't left in the text unreported" {
+  restored = sentence().restore("[ZQX1] [ZQX2] (zqx2) 【ZQX3】 ZQX")
+  expect restored.text == "Acme `make` (zqx2) 【ZQX3】 ZQX"
+  expect restored.problems == [:garbled(13), :garbled(22), :garbled(30)]
+  expect sentence().restore("[ZQX1] [ZQX2] jazz Q x").problems == []
+}
+
 test "a token that lost a digit could stand for several spans, so it isn't restored" {
   shielded =
     protect("abcdefghijkl", List.filled_by(12, at => :single(Span { start: at, end: at + 1 })))
@@ -140,7 +147,7 @@ test "any reply can be read" (reply: Str, parts: [(Fragment, Bool)]) {
   restored = sentence().restore(build(parts).0 + reply)
   for problem in restored.problems {
     if problem is :invented(at, token) { expect restored.text[at..].starts_with(token) }
-    if problem is :garbled(at) { expect restored.text[at] == '[' }
+    if problem is :garbled(at) { expect restored.text[at] is '[' | 'Z' | 'z' }
   }
 }
 

@@ -66,7 +66,7 @@ pub fn piece_size(text: [u8]) -> Size {
 }
 
 pub fn Tokens.read(self, piece: Str) -> Reading {
-  // A piece is read as a token only if it differs from it in nothing but case and spacing.
+  // A piece is read as a token only if its visible ASCII characters spell that token, in any case.
   claim if result is :issued(index) { index < @count and squeezed_form(piece) == @spelling(index) }
   claim every index in 0..@count {
     if piece.get(0) == '[' and squeezed_form(piece) == @spelling(index) and is_plain_ascii(piece) {
@@ -92,6 +92,24 @@ pub fn Tokens.read(self, piece: Str) -> Reading {
   prove squeezed.bytes == ['['] + squeezed_form(piece.bytes[1..])
   prove squeezed.bytes == ['['] + @key.bytes + numeral + [']']
   :issued(number - @first)
+}
+
+// Returns where the key is in an ordinary piece. The original text never has it, so each one is
+// what remains of a token, such as (ZQX1). Spaces inside the key don't count here, or the letters
+// of separate words could raise a false alarm.
+pub fn Tokens.loose_keys(self, piece: Str) -> List<Int> {
+  claim if @avoids(piece) { result.is_empty() }
+
+  var found = List<Int>()
+  for at in 0..piece.size - @key.size + 1 {
+    if piece.bytes[at..at + @key.size].equals_no_case_ascii(@key) {
+      proof if @avoids(piece) { avoids_every_part(self, piece, at, at + @key.size) }
+      proof key_in_any_case(self, piece.bytes[at..at + @key.size])
+      found.push(at)
+    }
+  }
+
+  found
 }
 
 // Keeps just the visible ASCII characters, in capitals. Changed case and added spaces make no
@@ -169,4 +187,14 @@ pub proof fn avoids_every_part(tokens: Tokens, text: [u8], start: Int, end: Int)
 
   prove squeezed_form(text)
     == squeezed_form(text[..start]) + squeezed_form(text[start..end]) + squeezed_form(text[end..])
+}
+
+proof fn key_in_any_case(tokens: Tokens, text: [u8]) {
+  require text.equals_no_case_ascii(tokens.key)
+
+  claim not tokens.avoids(text)
+
+  prove every byte in text { '!' <= byte <= '~' }
+  prove text.filter(byte => '!' <= byte <= '~') == text
+  prove squeezed_form(text) == tokens.key.bytes
 }
