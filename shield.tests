@@ -180,3 +180,48 @@ test "each problem can be described" {
     "the token at byte 35 of the result can't be read",
   ]
 }
+
+// The text's six tags, and then two numbers that stand for none.
+type Pick = Int where 0 <= it < 8
+
+test "a reply of any tokens gets what a plain count expects" (picks: [Pick], noise: [u8]) {
+  tags = ["<a>", "<b>", "</b>", "</a>", "<i>", "</i>"]
+  source = tags.join("")
+  shielded = protect(source, find_marks(source, [:tags]))
+
+  var reply = "", expected_text = ""
+  for pick in picks {
+    token = rough_up("[ZQX{pick + 1}", noise) + "]"
+    reply.add("{token}é")
+    expected_text.add(if pick < tags.size { "{tags[pick]}é" } else { "{token}é" })
+  }
+
+  restored = shielded.restore(reply)
+  expect restored.text == expected_text
+  expect restored.problems.count(problem => problem is :invented(_, _))
+    == picks.count(pick => pick >= tags.size)
+
+  spans = tags.map(tag => {
+    start = source.find_bytes(tag) else panic("the source has every tag")
+    Span { start, end: start + tag.size }
+  })
+
+  for index, span in spans {
+    count = picks.count(pick => pick == index)
+    expect restored.problems.has(:missing(span)) == (count == 0)
+    expect restored.problems.has(:repeated(span, count)) == (count > 1)
+  }
+
+  for (opener, closer) in [(0, 3), (1, 2), (4, 5)] {
+    if picks.find(closer) is some(closes) and picks.find(opener) is some(opens) and closes < opens {
+      expect restored.problems.has(:closer_first(spans[opener], spans[closer]))
+    }
+  }
+}
+
+test "a text with thousands of nested pairs comes back in lower case" {
+  source = "<a>".repeat(10_000) + "x" + "</a>".repeat(10_000)
+  shielded = protect(source, find_marks(source, [:tags]))
+  restored = shielded.restore(shielded.text.lower_ascii())
+  expect restored.text == source and restored.problems == [] and restored.repaired.size == 20_000
+}
