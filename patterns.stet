@@ -20,6 +20,8 @@ pub fn find(source: Str, patterns: [Pattern]) -> List<Mark> {
   var found = List<Mark>(), found_tags = List<Tag>(), start = 0
   finds_tags = patterns.has(:tags)
   while start < source.size {
+    decreases source.size - start
+
     end = longest_match(source, start, edit by_first_byte[source[start]])
     if end == start {
       start += 1
@@ -47,6 +49,8 @@ pub fn find(source: Str, patterns: [Pattern]) -> List<Mark> {
 // Returns where the longest match ends, or `start` if there's none. It drops the candidates that
 // can't match from here on.
 fn longest_match(source: Str, start: Size, edit candidates: List<Pattern>) -> Int {
+  claim result >= start
+
   var end: Int = start
   candidates.retain(pattern => {
     match try_at(source, start, pattern) {

@@ -39,6 +39,8 @@ fn unused_key(source: Str) -> Text {
   squeezed = squeeze(source)
   var key: Text = key_stem
   while squeezed.contains(key) {
+    decreases squeezed.size + 1 - key.size
+
     ending = key_endings.min_by(letter => squeezed.count(key + letter))
     key.add(ending else panic("there are no endings"))
   }
