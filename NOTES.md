@@ -29,4 +29,5 @@
   a name is found in Chinese text, which has no spaces.
 - A pattern with an empty text matches nothing, and nor does a delimiter that's never closed.
 - The `:tags` pattern pairs a closing tag with the nearest open tag of its name, in any case. A tag
-  that's left without a partner is protected alone. Comments and the contents of a script aren't tags.
+  that's left without a partner is protected alone. It treats comments and the contents of a
+  script as ordinary text, so protect those with `:between`.
