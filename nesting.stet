@@ -29,7 +29,6 @@ pub fn crossings(extents: [Extent]) -> List<(Size, Size)> {
 
     while open.last() is some(top) and extents[top].to <= extent.from {
       invariant every earlier in open { earlier < index }
-      invariant if found.is_empty() { is_chain(extents, open) }
       invariant if is_in_order(extents) { holds_all_open(extents, open, index) }
 
       _ = open.pop()

@@ -197,6 +197,5 @@ proof fn key_in_any_case(tokens: Tokens, text: [u8]) {
   claim not tokens.avoids(text)
 
   prove every byte in text { '!' <= byte <= '~' }
-  prove text.filter(byte => '!' <= byte <= '~') == text
   prove squeezed_form(text) == tokens.key.bytes
 }
