@@ -9,7 +9,8 @@
 
 ## Rules that must always hold
 1. If I shield a text and restore it straight away, I get exactly my text, and no complaints.
-2. A token is never something that my text already says, in any case or spacing.
+2. A token is never something that my text already says, in any case or spacing. Nor does my text
+   spell one when the tokens in it are dropped or moved.
 3. A token whose case or spacing was changed still comes back as its span.
 4. A damaged token never comes back as a span unless that's the only one it can stand for.
 5. I'm told of every token that's missing, repeated or invented.

@@ -51,7 +51,7 @@ The same text and marks always get the same tokens. So if the reply comes to ano
 
 A span is a place in the original text, and `shielded.original(span)` is what's there. `at` is a byte offset in the restored text.
 
-If your text already has the letters ZQX, the tokens get a longer key. All the numbers in one text have the same width, so a token that loses a digit can't pass for another.
+If your text already has the letters ZQX, or would with its spans cut out, the tokens get a longer key. All the numbers in one text have the same width, so a token that loses a digit can't pass for another.
 
 There's no limit on size. Protecting 80 MB of text with four million spans takes about a second, and so does restoring it.
 

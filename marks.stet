@@ -108,7 +108,41 @@ fn index_of(sorted: [Span], span: Span) -> Size {
   sorted.partition_point(other => other.start < span.start)
 }
 
+// Returns the text with its spans cut out.
+pub fn unmarked(source: Str, slots: [Slot]) -> Text {
+  claim if are_apart(slots, source.size) { result == unmarked_form(source, slots) }
+
+  var text = "", done = 0
+  for index, slot in slots {
+    invariant done == gap_start(slots, index)
+    invariant text == range_list(0, index).flat_map(before => gap(source, slots, before))
+
+    text.add(source[done..slot.span.start])
+    done = slot.span.end
+  }
+
+  text.add(source[done..])
+  text
+}
+
 // The claims are written in terms of these definitions.
+
+pub spec fn unmarked_form(source: [u8], slots: [Slot]) -> [u8] {
+  range_list(0, slots.size + 1).flat_map(index => gap(source, slots, index))
+}
+
+// The unmarked text that leads up to slot `index`, or that follows the last.
+spec fn gap(source: [u8], slots: [Slot], index: Int) -> [u8] {
+  source.slice(gap_start(slots, index), gap_end(source, slots, index)) else []
+}
+
+spec fn gap_start(slots: [Slot], index: Int) -> Int {
+  if 0 < index <= slots.size { slots[index - 1].span.end } else { 0 }
+}
+
+pub spec fn gap_end(source: [u8], slots: [Slot], index: Int) -> Int {
+  if 0 <= index < slots.size { slots[index].span.start } else { source.size }
+}
 
 pub spec fn are_apart(slots: [Slot], text_size: Int) -> Bool {
   every index, slot in slots {

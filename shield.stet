@@ -5,7 +5,7 @@ pub module
 
 part proofs/shield
 
-import ./marks { Slot }
+import ./marks { Slot, gap_end }
 import ./patterns
 import ./problems
 import ./tokens { Tokens, piece_size }
@@ -20,6 +20,7 @@ pub type Problem = problems.Problem
 // pass its reply to `restore`.
 pub type Shielded { pub readonly text: Text, source: Text, slots: List<Slot>, tokens: Tokens }
   claim @tokens.count == @slots.size and @tokens.avoids(@source)
+  claim @tokens.avoids(marks.unmarked_form(@source, @slots))
   claim marks.are_apart(@slots, @source.size) and marks.are_nested(@slots)
   claim @text == shielded_from(@source, @slots, @tokens, 0, 0)
 
@@ -40,7 +41,9 @@ pub fn protect(source: Str, marked: [Mark]) -> Shielded fails MarkError {
   claim if succeeds { result.source == source }
 
   slots = marks.arrange(source, marked)
-  issued = Tokens(source, slots.size)
+
+  // Where a token is dropped or moved, the text on its two sides meets, and could spell another.
+  issued = Tokens([source, marks.unmarked(source, slots)], slots.size)
 
   var text = "", done = 0
   for index, slot in slots {

@@ -21,23 +21,31 @@ pub type Reading =
   | invented      // It has a token's form, but its number was never given out.
   | garbled       // It begins as a token does, but can't be read as one.
 
-// Chooses `count` tokens that can't be mistaken for any part of `source`.
-pub fn Tokens.new(source: Str, count: Size) -> Tokens {
-  claim result.count == count and result.avoids(source)
+// Chooses `count` tokens that can't be mistaken for any part of these texts.
+pub fn Tokens.new(texts: [Str], count: Size) -> Tokens {
+  claim result.count == count and every text in texts { result.avoids(text) }
 
   var first = 1
   while 9 * first < count { first *= 10 }
 
-  Tokens { key: unused_key(source), first, count }
+  var key: Text = key_stem
+  for at, text in texts {
+    invariant is_key(key) and every done in 0..at { not squeezed_form(texts[done]).contains(key) }
+
+    key = unused_key(text, key)
+  }
+
+  Tokens { key, first, count }
 }
 
 // Adding the rarest ending leaves at most a third of the key's occurrences, so even a text that's
 // full of keys gets a short one.
-fn unused_key(source: Str) -> Text {
-  claim is_key(result) and not squeezed_form(source).contains(result)
+fn unused_key(text: Str, stem: Str) -> Text {
+  claim if is_key(stem) { is_key(result) }
+  claim appears_at(result, stem, 0) and not squeezed_form(text).contains(result)
 
-  squeezed = squeeze(source)
-  var key: Text = key_stem
+  squeezed = squeeze(text)
+  var key: Text = stem
   while squeezed.contains(key) {
     decreases squeezed.size + 1 - key.size
 

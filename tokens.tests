@@ -1,16 +1,18 @@
 import unicode
 
 test "every token of a text has the same width" {
-  expect Tokens("", 9).spell(8) == "[ZQX9]"
-  expect Tokens("", 10).spell(0) == "[ZQX10]"
-  expect Tokens("", 90).spell(89) == "[ZQX99]"
-  expect Tokens("", 91).spell(0) == "[ZQX100]"
+  expect Tokens([], 9).spell(8) == "[ZQX9]"
+  expect Tokens([], 10).spell(0) == "[ZQX10]"
+  expect Tokens([], 90).spell(89) == "[ZQX99]"
+  expect Tokens([], 91).spell(0) == "[ZQX100]"
 }
 
 test "the key isn't one that the text has, in any case or spacing" {
   source = each("[ZQX1]", "zqx", "Z q\nX", "z\u{a0}q\u{200b}x")
-  expect Tokens(source, 1).spell(0) == "[ZQXV1]"
+  expect Tokens([source], 1).spell(0) == "[ZQXV1]"
 }
+
+expect Tokens(["ZQX", "ZQXV"], 1).key == "ZQXVV"
 
 test "a text that's full of keys still gets a short one" {
   var keys: List<Text> = ["ZQX"]
@@ -18,8 +20,8 @@ test "a text that's full of keys still gets a short one" {
     keys = keys.flat_map(key => [key + "V", key + "Q", key + "X"])
   }
 
-  expect Tokens(keys.join(" "), 1).key.size == 11
-  expect Tokens("ZQX" + "V".repeat(10_000), 1).key == "ZQXQ"
+  expect Tokens([keys.join(" ")], 1).key.size == 11
+  expect Tokens(["ZQX" + "V".repeat(10_000)], 1).key == "ZQXQ"
 }
 
 test "no other character changes case into a letter of a key" {
@@ -43,17 +45,17 @@ test "changed case and added spaces don't hide a token" {
     "[\u{a0}ZQX\u{202f}12\u{3000}]",
     "[ZQX\u{200b}12\u{200f}]",
   )
-  expect Tokens("", 20).read(piece) == :issued(2)
+  expect Tokens([], 20).read(piece) == :issued(2)
 }
 
 test "a number that wasn't given out is invented" {
   piece = each("[ZQX30]", "[ZQX9]", "[ZQX0]", "[ZQX012]", "[ZQX99999999999999999999999]")
-  expect Tokens("", 20).read(piece) == :invented
+  expect Tokens([], 20).read(piece) == :invented
 }
 
 test "a token that loses or gains a digit doesn't turn into another" {
   count = each(1, 9, 10, 90, 91, 200)
-  tokens = Tokens("", count)
+  tokens = Tokens([], count)
   for index in 0..count {
     token = tokens.spell(index)
     for at in 4..token.size - 1 {
@@ -66,11 +68,11 @@ test "a token that loses or gains a digit doesn't turn into another" {
 test "other damage leaves a token garbled" {
   piece =
     each("[ZQX12", "[ZQX1 2 apples", "[ZQX]", "[ZQX-12]", "[ZQX1é2]", "[語ZQX12]", "[ZQX１２]")
-  expect Tokens("", 20).read(piece) == :garbled
+  expect Tokens([], 20).read(piece) == :garbled
 }
 
 test "other text is ordinary" {
-  expect Tokens("", 20).read(each("", "[", "[12]", "[ZQ12]", "ZQX12]", "[a ZQX12]")) == :ordinary
+  expect Tokens([], 20).read(each("", "[", "[12]", "[ZQ12]", "ZQX12]", "[a ZQX12]")) == :ordinary
 }
 
 expect piece_size("[ab]c]") == 4

@@ -6,10 +6,6 @@ spec fn is_in_gap(source: [u8], slots: [Slot], index: Int, at: Int) -> Bool {
   0 <= index <= slots.size and 0 <= at <= gap_end(source, slots, index) <= source.size
 }
 
-spec fn gap_end(source: [u8], slots: [Slot], index: Int) -> Int {
-  if 0 <= index < slots.size { slots[index].span.start } else { source.size }
-}
-
 // The shielded form of the source from offset `at` on, where `index` is the next slot.
 spec fn shielded_from(source: [u8], slots: [Slot], issued: Tokens, index: Int, at: Int) -> [u8] {
   decreases slots.size - index
