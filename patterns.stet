@@ -1,7 +1,7 @@
 // Finds the marks for the usual fragile things, so that a caller needn't count bytes.
 import unicode
 import ./marks { Mark, Span }
-import ./tags { Tag }
+import ./tags { Reader, Tag }
 
 // A pattern with an empty text in it matches nothing.
 pub type Pattern =
@@ -18,18 +18,19 @@ pub fn find(source: Str, patterns: [Pattern]) -> List<Mark> {
   }
 
   var found = List<Mark>(), found_tags = List<Tag>(), start = 0
+  var reader = Reader(source)
   finds_tags = patterns.has(:tags)
   while start < source.size {
     decreases source.size - start
 
-    end = longest_match(source, start, edit by_first_byte[source[start]])
+    end = longest_match(source, start, edit by_first_byte[source[start]], edit reader)
     if end == start {
       start += 1
       continue
     }
 
     span = Span { start, end }
-    if finds_tags and tags.tag_at(source, start) is some(tag) and tag.span == span {
+    if finds_tags and reader.tag_at(start) is some(tag) and tag.span == span {
       found_tags.push(tag)
     } else {
       found.push(:single(span))
@@ -48,12 +49,17 @@ pub fn find(source: Str, patterns: [Pattern]) -> List<Mark> {
 
 // Returns where the longest match ends, or `start` if there's none. It drops the candidates that
 // can't match from here on.
-fn longest_match(source: Str, start: Size, edit candidates: List<Pattern>) -> Int {
+fn longest_match(
+  source: Str,
+  start: Size,
+  edit candidates: List<Pattern>,
+  edit reader: Reader,
+) -> Int {
   claim result >= start
 
   var end: Int = start
   candidates.retain(pattern => {
-    match try_at(source, start, pattern) {
+    match try_at(source, start, pattern, edit reader) {
       :ends_at(at) => end = max(end, at)
       :not_here => {}
       :never_again => return false
@@ -76,7 +82,7 @@ fn first_byte(pattern: Pattern) -> u8? {
 // Without never_again, each unclosed delimiter would cost a search of the rest of the text.
 type Attempt = ends_at(Int) | not_here | never_again
 
-fn try_at(source: Str, start: Size, pattern: Pattern) -> Attempt {
+fn try_at(source: Str, start: Size, pattern: Pattern, edit reader: Reader) -> Attempt {
   match pattern {
     :phrase(phrase) => {
       if not source[start..].starts_with(phrase) { return :not_here }
@@ -89,11 +95,7 @@ fn try_at(source: Str, start: Size, pattern: Pattern) -> Attempt {
       inside_size = inside.find_bytes(close) else return :never_again
       :ends_at(start + open.size + inside_size + close.size)
     }
-    :tags => if tags.tag_at(source, start) is some(tag) {
-      :ends_at(tag.span.end)
-    } else {
-      :not_here
-    }
+    :tags => if reader.tag_at(start) is some(tag) { :ends_at(tag.span.end) } else { :not_here }
   }
 }
 

@@ -65,6 +65,16 @@ test "unfinished and unmatched tags don't make the search slow" {
   expect find("<a>".repeat(20_000) + "</b>".repeat(20_000), [:tags]).size == 40_000
 }
 
+test "nor do tags that start inside the quoted values of an unfinished one" {
+  value = each(`x="<a " `, `x='<a ' `, `x="<a y='<a ' " `, `x="</a y='" `, `="<a="<a='<a='<a`)
+  expect find("<a " + value.repeat(100_000), [:tags]) == []
+}
+
+test "a tag is found inside the quoted value of an unfinished one" {
+  expect found_in(`<a x="<b y='1'>" z="2" <i>`, [:tags]) == ["<b y='1'>", "<i>"]
+  expect found_in(`<a x="<b y='" z="2" <'>`, [:tags]) == [`<b y='" z="2" <'>`]
+}
+
 const fragments = [
   "<a>", "</a>", "<b>", "</b>", "<a/>", "<a x=", "<", ">", "\"", "`", "é", "Go", " ",
 ]

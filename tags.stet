@@ -11,15 +11,28 @@ type Kind = opening | closing | self_closing
 
 pub type Tag { name: Text, kind: Kind, pub readonly span: Span }
 
+// Reads the tags of one text.
+//
+// A tag may start inside the quoted value of one that's never finished, and then run on along the
+// same path. So the offsets that led to no > are remembered, or each such tag would cost a search
+// of the rest of the text.
+pub type Reader { source: Str, is_dead_end: List<Bool> }
+  claim every at, is_dead in @is_dead_end {
+    if is_dead { end_from(@source, at) is none }
+  }
+
+pub fn Reader.new(source: Str) -> Reader { Reader { source, is_dead_end: [] } }
+
 // Returns the tag that starts at this offset, if there is one.
-pub fn tag_at(source: Str, start: Size) -> Tag? {
+pub fn Reader.tag_at(edit self, start: Size) -> Tag? {
+  source = @source
   if source.get(start) != '<' { return none }
   is_closing = source.get(start + 1) == '/'
   name_start = if is_closing { start + 2 } else { start + 1 }
   if not (try source.get(name_start)).is_letter() { return none }
 
   name_end = name_start + try source[name_start..].find_in(name_ends)
-  end = try tag_end(source, name_end)
+  end = try @tag_end(name_end)
   kind: Kind = if is_closing {
     :closing
   } else if source[end - 2] == '/' {
@@ -32,19 +45,49 @@ pub fn tag_at(source: Str, start: Size) -> Tag? {
 }
 
 // Returns the offset just past the tag's >. One inside a quoted value doesn't count.
-fn tag_end(source: [u8], from: Size) -> Int? {
+fn Reader.tag_end(edit self, from: Size) -> Int? {
+  // What's remembered never changes the answer.
+  claim result == end_from(@source, from)
+
   var at = from
-  loop {
-    byte = try source.get(at)
-    at += 1
-    if byte == '>' { return at }
-    if byte == '<' { return none }
-    if byte == '=' {
-      at = source.skip(at, blanks)
-      quote = try source.get(at)
-      if quote is '"' | '\'' { at += 2 + try source[at + 1..].find(quote) }
-    }
+  while not @is_stuck(at) {
+    invariant end_from(@source, at) == end_from(@source, from)
+    decreases @source.size - at
+
+    if @source[at] == '>' { return at + 1 }
+    at = step(@source, at)
   }
+
+  // There's no end, so walk the same path again and mark it.
+  @is_dead_end.grow_to(at, false)
+  at = from
+  while not @is_stuck(at) {
+    invariant end_from(@source, at) is none
+    decreases @source.size - at
+
+    @is_dead_end[at] = true
+    at = step(@source, at)
+  }
+
+  none
+}
+
+fn Reader.is_stuck(self, at: Size) -> Bool {
+  at >= @source.size or @source[at] == '<' or @is_dead_end.get(at) == true
+}
+
+// Moves past the byte at this offset, and past any quoted value that it introduces. A value that's
+// never closed runs to the end of the text.
+fn step(source: [u8], at: Size) -> Size {
+  require at < source.size
+
+  claim at < result <= source.size
+
+  if source[at] != '=' { return at + 1 }
+  start = source.skip(at + 1, blanks)
+  quote = source.get(start) else return start
+  if quote is not '"' | '\'' { return start }
+  start + 2 + (source[start + 1..].find(quote) else return source.size)
 }
 
 // Pairs each closing tag with the nearest open one of its name. Tags that are left open between the
@@ -71,4 +114,14 @@ pub fn pair_up(tags: [Tag]) -> List<Mark> {
   }
 
   found + open.map(tag => Mark.single(tag.span))
+}
+
+// The search for a tag's end, with nothing remembered.
+spec fn end_from(source: Str, at: Int) -> Int? {
+  decreases source.size - at
+
+  byte = source.get(at) else return none
+  if byte == '>' { return at + 1 }
+  if byte == '<' { return none }
+  end_from(source, step(source, at))
 }
