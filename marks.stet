@@ -1,4 +1,7 @@
 // The parts of a text that a caller wants protected.
+
+part proofs/marks
+
 import ./nesting { Extent }
 
 // The bytes of a text from `start` up to but not including `end`.
@@ -38,27 +41,52 @@ pub data Slot { span: Span, closer: Size? = none }
 // Checks the marks, which may be in any order, and returns their spans in the order of the text.
 pub fn arrange(source: Str, marks: [Mark]) -> List<Slot> fails MarkError {
   claim if succeeds { are_apart(result, source.size) and are_nested(result) }
+  claim if succeeds {
+    has_same_spans(result, marks) and has_same_pairs(result, marks)
+  }
 
-  var spans = List<Span>(), pairs = List<(Span, Span)>()
-  for mark in marks {
+  spans = sorted_spans(marks)
+  check_spans(source, spans)
+
+  slots = link_pairs(spans, marks)
+  check_pairs(slots)
+  slots
+}
+
+fn sorted_spans(marks: [Mark]) -> List<Span> {
+  claim is_permutation(result, spans_of(marks))
+  claim result.sorted((a, b) => a.start < b.start)
+
+  var spans = List<Span>()
+  for at, mark in marks {
+    invariant spans == spans_of(marks[..at])
+
     match mark {
       :single(span) => spans.push(span)
-      :pair(opener, closer) => {
-        spans.extend([opener, closer])
-        pairs.push((opener, closer))
-      }
+      :pair(opener, closer) => spans.extend([opener, closer])
     }
   }
 
   spans.sort_by_int(span => span.start)
-  check_spans(source, spans)
+  spans
+}
 
-  var slots = spans.map(span => Slot { span })
-  for (opener, closer) in pairs {
-    slots[index_of(spans, opener)].closer = index_of(spans, closer)
+fn link_pairs(sorted: [Span], marks: [Mark]) -> List<Slot> {
+  proved require is_permutation(sorted, spans_of(marks)) and is_ascending(sorted)
+
+  claim result.map(slot => slot.span) == sorted and has_same_pairs(result, marks)
+
+  var slots = sorted.map(span => Slot { span })
+  for at, mark in marks {
+    invariant slots.size == sorted.size
+      and every index, slot in slots { slot.span == sorted[index] }
+    invariant has_same_pairs(slots, marks[..at])
+
+    :pair(opener, closer) = mark else continue
+    proof pair_is_among(sorted, marks, at)
+    slots[index_of(sorted, opener)].closer = index_of(sorted, closer)
   }
 
-  check_pairs(slots)
   slots
 }
 
@@ -105,6 +133,8 @@ fn check_pairs(slots: [Slot]) fails MarkError {
 }
 
 fn index_of(sorted: [Span], span: Span) -> Size {
+  claim if is_ascending(sorted) and sorted.has(span) { sorted.get(result) == span }
+
   sorted.partition_point(other => other.start < span.start)
 }
 
@@ -126,6 +156,33 @@ pub fn unmarked(source: Str, slots: [Slot]) -> Text {
 }
 
 // The claims are written in terms of these definitions.
+
+pub spec fn spans_of(marks: [Mark]) -> [Span] {
+  marks.flat_map(mark => match mark {
+    :single(span) => [span]
+    :pair(opener, closer) => [opener, closer]
+  })
+}
+
+// Each marked span has one slot, and there are no others.
+pub spec fn has_same_spans(slots: [Slot], marks: [Mark]) -> Bool {
+  is_permutation(slots.map(slot => slot.span), spans_of(marks))
+}
+
+// Two slots are linked exactly if they were marked as a pair.
+pub spec fn has_same_pairs(slots: [Slot], marks: [Mark]) -> Bool {
+  every slot in slots {
+    (if slot.closer is some(closer) { closer < slots.size }) and every index, other in slots {
+      (slot.closer == index) == marks.has(:pair(slot.span, other.span))
+    }
+  }
+}
+
+spec fn is_ascending(spans: [Span]) -> Bool {
+  every j in 0..spans.size {
+    every i in 0..j { spans[i].start < spans[j].start }
+  }
+}
 
 pub spec fn unmarked_form(source: [u8], slots: [Slot]) -> [u8] {
   range_list(0, slots.size + 1).flat_map(index => gap(source, slots, index))

@@ -40,6 +40,11 @@ pub fn find_marks(source: Str, wanted: [Pattern]) -> List<Mark> { patterns.find(
 pub fn protect(source: Str, marked: [Mark]) -> Shielded fails MarkError {
   claim if succeeds { result.source == source }
 
+  // It hides and pairs just what was marked.
+  claim if succeeds {
+    marks.has_same_spans(result.slots, marked) and marks.has_same_pairs(result.slots, marked)
+  }
+
   slots = marks.arrange(source, marked)
 
   // Where a token is dropped or moved, the text on its two sides meets, and could spell another.
