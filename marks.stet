@@ -40,15 +40,18 @@ pub data Slot { span: Span, closer: Size? = none }
 
 // Checks the marks, which may be in any order, and returns their spans in the order of the text.
 pub fn arrange(source: Str, marks: [Mark]) -> List<Slot> fails MarkError {
+  claim succeeds == are_good(source, marks)
   claim if succeeds { are_apart(result, source.size) and are_nested(result) }
   claim if succeeds {
     has_same_spans(result, marks) and has_same_pairs(result, marks)
   }
 
   spans = sorted_spans(marks)
+  proof sorting_keeps_spans_good(source, spans, spans_of(marks))
   check_spans(source, spans)
 
   slots = link_pairs(spans, marks)
+  proof slots_nest_as_marks_do(slots, marks)
   check_pairs(slots)
   slots
 }
@@ -91,12 +94,7 @@ fn link_pairs(sorted: [Span], marks: [Mark]) -> List<Slot> {
 }
 
 fn check_spans(source: Str, sorted: [Span]) fails MarkError {
-  claim if succeeds {
-    every index, span in sorted {
-      0 <= span.start < span.end <= source.size
-        and if index > 0 { sorted[index - 1].end <= span.start }
-    }
-  }
+  claim succeeds == (all_fit(source, sorted) and are_in_a_row(sorted))
 
   for index, span in sorted {
     if span.start < 0 or span.end > source.size or span.start > span.end {
@@ -111,11 +109,15 @@ fn check_spans(source: Str, sorted: [Span]) fails MarkError {
 
 // Pairs that are wrong from the start would be reported as damage, even if nothing touched them.
 fn check_pairs(slots: [Slot]) fails MarkError {
-  claim if succeeds { are_nested(slots) }
+  claim succeeds == are_nested(slots)
 
   var extents = List<Extent>()
   for index, slot in slots {
     invariant nesting.is_in_order(extents) and every extent in extents { extent.from < index }
+    invariant every extent in extents {
+      0 <= extent.from and slots[extent.from].closer == extent.to
+    }
+
     invariant every done in 0..index {
       if slots[done].closer is some(closer) {
         done <= closer and extents.has(Extent { from: done, to: closer })
@@ -157,6 +159,38 @@ pub fn unmarked(source: Str, slots: [Slot]) -> Text {
 
 // The claims are written in terms of these definitions.
 
+// The marks that have to be accepted.
+pub spec fn are_good(source: [u8], marks: [Mark]) -> Bool {
+  all_fit(source, spans_of(marks)) and none_overlap(spans_of(marks)) and pairs_nest(marks)
+}
+
+spec fn all_fit(source: [u8], spans: [Span]) -> Bool {
+  every span in spans {
+    0 <= span.start < span.end <= source.size
+      and source.is_boundary(span.start)
+      and source.is_boundary(span.end)
+  }
+}
+
+spec fn none_overlap(spans: [Span]) -> Bool {
+  every j in 0..spans.size {
+    every i in 0..j {
+      spans[i].end <= spans[j].start or spans[j].end <= spans[i].start
+    }
+  }
+}
+
+// Each pair opens before it closes, and no other opens inside it and closes outside.
+spec fn pairs_nest(marks: [Mark]) -> Bool {
+  every mark in marks {
+    if mark is :pair(opener, closer) {
+      opener.start < closer.start and every other in marks {
+        not (other is :pair(from, to) and opener.start < from.start < closer.start < to.start)
+      }
+    }
+  }
+}
+
 pub spec fn spans_of(marks: [Mark]) -> [Span] {
   marks.flat_map(mark => match mark {
     :single(span) => [span]
@@ -176,6 +210,10 @@ pub spec fn has_same_pairs(slots: [Slot], marks: [Mark]) -> Bool {
       (slot.closer == index) == marks.has(:pair(slot.span, other.span))
     }
   }
+}
+
+spec fn are_in_a_row(spans: [Span]) -> Bool {
+  every index in 1..spans.size { spans[index - 1].end <= spans[index].start }
 }
 
 spec fn is_ascending(spans: [Span]) -> Bool {

@@ -28,4 +28,16 @@ test "pairs have to be in order, and have to nest" {
   expect arrange("abcd", crossing) fails :crossed(Span { start: 0, .. }, Span { start: 1, .. })
 }
 
-expect "{MarkError.overlap(span(0, 2), span(1, 3))}" == "the spans 0..2 and 1..3 overlap"
+fn refusal(marks: [Mark]) -> Text {
+  _ = arrange("abcdé", marks) catch e { return "{e}" }
+  "accepted"
+}
+
+test refusal {
+  [:single(span(1, 1))]                      => "the span 1..1 is empty"
+  [:single(span(4, 7))]                      => "the span 4..7 isn't inside the text"
+  [:single(span(4, 5))]                      => "the span 4..5 starts or ends inside a character"
+  [:single(span(1, 3)), :single(span(0, 2))] => "the spans 0..2 and 1..3 overlap"
+  [:pair(span(2, 3), span(0, 1))]            => "the closer at 0..1 is before its opener at 2..3"
+  [:pair(span(1, 2), span(3, 4)), :pair(span(0, 1), span(2, 3))] => "the pairs that open at 0..1 and 1..2 don't nest"
+}

@@ -38,6 +38,7 @@ pub fn find_marks(source: Str, wanted: [Pattern]) -> List<Mark> { patterns.find(
 
 // Swaps each marked span for a token. The same text and marks always get the same tokens.
 pub fn protect(source: Str, marked: [Mark]) -> Shielded fails MarkError {
+  claim succeeds == marks.are_good(source, marked)
   claim if succeeds { result.source == source }
 
   // It hides and pairs just what was marked.

@@ -8,6 +8,7 @@ proof fn pair_is_among(sorted: [Span], marks: [Mark], at: Int) {
   claim if marks[at] is :pair(opener, closer) {
     sorted.has(opener)
       and sorted.has(closer)
+      and opener != closer
       and every mark in marks[..at] { not (mark is :pair(other, _) and other == opener) }
   }
 
@@ -18,4 +19,77 @@ proof fn pair_is_among(sorted: [Span], marks: [Mark], at: Int) {
   permutation_count_of(sorted, spans_of(marks), closer)
   prove sorted.count_of(opener) <= 1
   prove not spans_of(marks[..at]).has(opener)
+}
+
+// Once the spans are sorted, it's enough to compare each with the next.
+proof fn sorting_keeps_spans_good(source: [u8], sorted: [Span], spans: [Span]) {
+  require is_permutation(sorted, spans), sorted.sorted((a, b) => a.start < b.start)
+
+  claim all_fit(source, sorted) == all_fit(source, spans)
+  claim if all_fit(source, sorted) { are_in_a_row(sorted) == none_overlap(spans) }
+  claim if all_fit(source, sorted) and are_in_a_row(sorted) { is_ascending(sorted) }
+
+  permutation_all_pairs(sorted, spans, (a, b) => a.end <= b.start or b.end <= a.start)
+  prove none_overlap(sorted) == none_overlap(spans)
+  if all_fit(source, sorted) and are_in_a_row(sorted) {
+    prove every j in 0..sorted.size {
+      every i in 0..j { sorted[i].end <= sorted[j].start }
+    }
+  }
+}
+
+proof fn slots_nest_as_marks_do(slots: [Slot], marks: [Mark]) {
+  require has_same_spans(slots, marks), has_same_pairs(slots, marks)
+  require is_ascending(slots.map(slot => slot.span))
+
+  claim are_nested(slots) == pairs_nest(marks)
+
+  prove slots_ascend(slots)
+
+  if are_nested(slots) { nested_slots_mean_nested_marks(slots, marks) }
+  if pairs_nest(marks) { nested_marks_mean_nested_slots(slots, marks) }
+}
+
+spec fn slots_ascend(slots: [Slot]) -> Bool {
+  every j in 0..slots.size {
+    every i in 0..j { slots[i].span.start < slots[j].span.start }
+  }
+}
+
+proof fn nested_marks_mean_nested_slots(slots: [Slot], marks: [Mark]) {
+  require has_same_pairs(slots, marks), slots_ascend(slots), pairs_nest(marks)
+
+  claim are_nested(slots)
+
+  prove every slot in slots {
+    if slot.closer is some(closer) { marks.has(:pair(slot.span, slots[closer].span)) }
+  }
+}
+
+proof fn nested_slots_mean_nested_marks(slots: [Slot], marks: [Mark]) {
+  require has_same_spans(slots, marks), has_same_pairs(slots, marks)
+  require is_ascending(slots.map(slot => slot.span)), slots_ascend(slots), are_nested(slots)
+
+  claim pairs_nest(marks)
+
+  prove every at, mark in marks {
+    if mark is :pair(opener, closer) { is_linked(slots, opener, closer) }
+  } by {
+    pair_is_among(slots.map(slot => slot.span), marks, at)
+  }
+}
+
+spec fn place_of(slots: [Slot], span: Span) -> Int {
+  slots.find_where(slot => slot.span == span) else -1
+}
+
+spec fn is_linked(slots: [Slot], opener: Span, closer: Span) -> Bool {
+  from = place_of(slots, opener)
+  to = place_of(slots, closer)
+  0 <= from < slots.size
+    and 0 <= to < slots.size
+    and from != to
+    and slots[from].span == opener
+    and slots[to].span == closer
+    and slots[from].closer == to
 }
