@@ -76,14 +76,14 @@ pub fn piece_size(text: [u8]) -> Size {
 }
 
 pub fn Tokens.read(self, piece: Str) -> Reading {
-  // A piece is read as a token only if its visible ASCII characters spell that token, in any case.
-  claim if result is :issued(index) { index < @count and squeezed_form(piece) == @spelling(index) }
+  // A piece is read as a token exactly if it differs from that token only in case and spaces.
+  claim if result is :issued(index) { index < @count and @is_token(piece, index) }
   claim every index in 0..@count {
-    if piece.get(0) == '[' and squeezed_form(piece) == @spelling(index) and is_plain_ascii(piece) {
-      result is :issued(found) and found == index
-    }
+    if @is_token(piece, index) { result is :issued(found) and found == index }
   }
 
+  claim (result is :invented) == @is_invented(piece)
+  claim (result is :ordinary) == not @starts_as_token(piece)
   claim if @avoids(piece) { result is :ordinary }
 
   if piece.get(0) != '[' { return :ordinary }
@@ -108,6 +108,11 @@ pub fn Tokens.read(self, piece: Str) -> Reading {
 // what remains of a token, such as (ZQX1). Spaces inside the key don't count here, or the letters
 // of separate words could raise a false alarm.
 pub fn Tokens.loose_keys(self, piece: Str) -> List<Int> {
+  claim every at in result { @has_key_at(piece, at) }
+  claim every at in 0..piece.size {
+    if @has_key_at(piece, at) { result.has(at) }
+  }
+
   claim if @avoids(piece) { result.is_empty() }
 
   var found = List<Int>()
@@ -137,14 +142,28 @@ fn squeeze(text: Str) -> Text {
 
 // Whether `squeeze` would drop anything that isn't a space.
 fn has_foreign_chars(piece: Str) -> Bool {
-  claim if is_plain_ascii(piece) { not result }
+  claim result == not is_ascii_or_spaces(piece)
 
-  if piece.bytes.all(byte => byte is ' '..='~') { return false }
-  piece.chars.any(char => char is not '!'..='~' and not is_spacing(char))
+  if piece.bytes.all(byte => byte is ' '..='~') {
+    proof plain_has_nothing_foreign(piece)
+    return false
+  }
+
+  for char in piece.chars {
+    invariant is_ascii_or_spaces(piece) == is_ascii_or_spaces(_rest)
+
+    if char is not '!'..='~' and not is_spacing(char) { return true }
+  }
+
+  false
 }
 
 // Translators also add characters that have no width, such as U+200B and the marks of direction.
-fn is_spacing(char: Char) -> Bool { char.is_space() or unicode.is_default_ignorable(char) }
+fn is_spacing(char: Char) -> Bool {
+  claim result == is_space_code(Int(char))
+
+  char.is_space() or unicode.is_default_ignorable(char)
+}
 
 // The claims are written in terms of these definitions.
 
@@ -154,8 +173,21 @@ pub spec fn squeezed_form(text: [u8]) -> [u8] {
     .map(byte => if 'a' <= byte <= 'z' { byte - 32 } else { byte })
 }
 
-pub spec fn is_plain_ascii(text: [u8]) -> Bool {
+spec fn is_plain_ascii(text: [u8]) -> Bool {
   every byte in text { ' ' <= byte <= '~' }
+}
+
+pub spec fn is_ascii_or_spaces(text: [u8]) -> Bool {
+  every code in utf8_chars(text) { '!' <= code <= '~' or is_space_code(code) }
+}
+
+// Unicode's White_Space and Default_Ignorable_Code_Point.
+spec fn is_space_code(code: Int) -> Bool {
+  opaque
+
+  code is 9..=13 | 0x20 | 0x85 | 0xa0 | 0x1680 | 0x2000..=0x200a
+    or code is 0x2028 | 0x2029 | 0x202f | 0x205f | 0x3000
+    or unicode.is_default_ignorable_spec(code)
 }
 
 spec fn is_key(key: [u8]) -> Bool {
@@ -164,6 +196,33 @@ spec fn is_key(key: [u8]) -> Bool {
 
 pub spec fn Tokens.spelling(self, index: Int) -> [u8] {
   ['['] + @key.bytes + decimal(@first + index) + [']']
+}
+
+// The piece is the token with this index, apart from case and spaces.
+pub spec fn Tokens.is_token(self, piece: [u8], index: Int) -> Bool {
+  piece.get(0) == '[' and squeezed_form(piece) == @spelling(index) and is_ascii_or_spaces(piece)
+}
+
+pub spec fn Tokens.starts_as_token(self, piece: [u8]) -> Bool {
+  piece.get(0) == '[' and appears_at(squeezed_form(piece), @key, 1)
+}
+
+// The piece is the key and a number in brackets, apart from case and spaces.
+pub spec fn Tokens.has_form(self, piece: [u8]) -> Bool {
+  squeezed = squeezed_form(piece)
+  @starts_as_token(piece)
+    and squeezed.size > @key.size + 2
+    and (every at in @key.size + 1..squeezed.size - 1 { '0' <= squeezed[at] <= '9' })
+    and squeezed[squeezed.size - 1] == ']'
+    and is_ascii_or_spaces(piece)
+}
+
+pub spec fn Tokens.is_invented(self, piece: [u8]) -> Bool {
+  @has_form(piece) and not any index in 0..@count { @is_token(piece, index) }
+}
+
+pub spec fn Tokens.has_key_at(self, text: [u8], at: Int) -> Bool {
+  0 <= at <= text.size - @key.size and text[at..at + @key.size].equals_no_case_ascii(@key)
 }
 
 // The text doesn't have the tokens' key, in any case or spacing.
@@ -185,9 +244,16 @@ pub proof fn tokens_differ(tokens: Tokens, a: Size, b: Size) {
 
 pub proof fn spelling_is_squeezed(tokens: Tokens, index: Size) {
   claim squeezed_form(tokens.spelling(index)) == tokens.spelling(index)
-  claim is_plain_ascii(tokens.spelling(index))
+  claim tokens.is_token(tokens.spelling(index), index)
 
   number_reads_back(tokens.first + index, 0)
+  plain_has_nothing_foreign(tokens.spelling(index))
+}
+
+proof fn plain_has_nothing_foreign(text: [u8]) {
+  require is_plain_ascii(text)
+
+  claim is_ascii_or_spaces(text)
 }
 
 pub proof fn avoids_every_part(tokens: Tokens, text: [u8], start: Int, end: Int) {

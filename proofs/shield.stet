@@ -30,8 +30,7 @@ proof fn next_piece(shielded: Shielded, index: Int, at: Int, size: Int) {
   claim if at == gap_end(source, slots, index) {
     index < slots.size
       and rest[..size] == issued.spelling(index)
-      and tokens.squeezed_form(rest[..size]) == rest[..size]
-      and tokens.is_plain_ascii(rest[..size])
+      and issued.is_token(rest[..size], index)
       and rest[size..] == shielded_from(source, slots, issued, index + 1, slots[index].span.end)
   } else {
     at + size <= gap_end(source, slots, index)
