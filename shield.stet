@@ -8,7 +8,7 @@ part proofs/shield
 import ./marks { Slot, gap_end }
 import ./patterns
 import ./problems
-import ./tokens { Tokens, piece_size }
+import ./tokens { Tokens, piece_size, pieces_of }
 
 pub type Span = marks.Span
 pub type Mark = marks.Mark
@@ -67,6 +67,15 @@ pub fn protect(source: Str, marked: [Mark]) -> Shielded fails MarkError {
 
 // Puts the spans back in place of their tokens, and reports what's wrong with those.
 pub fn Shielded.restore(self, reply: Str) -> Restored {
+  spec pieces = pieces_of(reply)
+  spec came_back = @order_in(pieces)
+
+  // Each token is replaced by its own span, and nothing else is changed.
+  claim result.text == @restored_form(pieces)
+
+  claim problems.reports_miscounts(@slots, came_back, result.problems)
+  claim problems.reports_early_closers(@slots, came_back, result.problems)
+
   // Shielding and immediately restoring gives the original exactly, with nothing to report.
   claim if reply == @text {
     result.text == @source and result.problems.is_empty() and result.repaired.is_empty()
@@ -74,7 +83,10 @@ pub fn Shielded.restore(self, reply: Str) -> Restored {
 
   var text = "", order = List<Size>(), strays = List<Problem>(), repaired = List<Span>()
   var rest = reply
+  spec var done: [[u8]] = []
   while not rest.is_empty() {
+    invariant done + pieces_of(rest) == pieces
+    invariant text == @restored_form(done) and order == @order_in(done)
     invariant if reply == @text {
       is_in_gap(@source, @slots, order.size, text.size)
         and text.bytes == @source.bytes[..text.size]
@@ -88,6 +100,7 @@ pub fn Shielded.restore(self, reply: Str) -> Restored {
     piece = rest[..piece_size(rest)]
     proof if reply == @text { next_piece(self, order.size, text.size, piece.size) }
     rest = rest[piece.size..]
+    spec done = done + [piece.bytes]
     match @tokens.read(piece) {
       :issued(index) => {
         span = @slots[index].span
@@ -124,3 +137,24 @@ pub fn Shielded.describe(self, problem: Problem) -> Text {
 }
 
 fn Shielded.quote(self, span: Span) -> Text { "\"{@original(span)}\" (bytes {span})" }
+
+// The claims are written in terms of these definitions.
+
+// The slot's index for each token among the pieces, in their order.
+spec fn Shielded.order_in(self, pieces: [[u8]]) -> [Size] {
+  pieces.flat_map(piece => if @tokens.index_in(piece) is some(index) { [index] } else { [] })
+}
+
+spec fn Shielded.restored_form(self, pieces: [[u8]]) -> [u8] {
+  pieces.flat_map(piece => if @tokens.index_in(piece) is some(index) {
+    @hidden(index)
+  } else {
+    piece
+  })
+}
+
+// What the original text has at this slot.
+spec fn Shielded.hidden(self, index: Int) -> [u8] {
+  slot = @slots.get(index) else return []
+  @source.bytes.slice(slot.span.start, slot.span.end) else []
+}

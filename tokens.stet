@@ -69,7 +69,7 @@ pub fn Tokens.spell(self, index: Size) -> Text {
 pub fn piece_size(text: [u8]) -> Size {
   require text.size > 0
 
-  claim is_first_piece(text, result)
+  claim is_first_piece(text, result) and result == first_piece_size(text)
 
   at = 1 + (text[1..].find_in(brackets) else return text.size)
   if text[at] == ']' { at + 1 } else { at }
@@ -77,11 +77,7 @@ pub fn piece_size(text: [u8]) -> Size {
 
 pub fn Tokens.read(self, piece: Str) -> Reading {
   // A piece is read as a token exactly if it differs from that token only in case and spaces.
-  claim if result is :issued(index) { index < @count and @is_token(piece, index) }
-  claim every index in 0..@count {
-    if @is_token(piece, index) { result is :issued(found) and found == index }
-  }
-
+  claim if result is :issued(index) { @index_in(piece) == index } else { @index_in(piece) is none }
   claim (result is :invented) == @is_invented(piece)
   claim (result is :ordinary) == not @starts_as_token(piece)
   claim if @avoids(piece) { result is :ordinary }
@@ -203,6 +199,16 @@ pub spec fn Tokens.is_token(self, piece: [u8], index: Int) -> Bool {
   piece.get(0) == '[' and squeezed_form(piece) == @spelling(index) and is_ascii_or_spaces(piece)
 }
 
+// Which token the piece is, if it's any.
+pub spec fn Tokens.index_in(self, piece: [u8]) -> Size? {
+  claim if result is some(index) { index < @count and @is_token(piece, index) }
+  claim every index in 0..@count {
+    if @is_token(piece, index) { result == index }
+  }
+
+  range_list(0, @count).find_where(index => @is_token(piece, index))
+}
+
 pub spec fn Tokens.starts_as_token(self, piece: [u8]) -> Bool {
   piece.get(0) == '[' and appears_at(squeezed_form(piece), @key, 1)
 }
@@ -218,7 +224,7 @@ pub spec fn Tokens.has_form(self, piece: [u8]) -> Bool {
 }
 
 pub spec fn Tokens.is_invented(self, piece: [u8]) -> Bool {
-  @has_form(piece) and not any index in 0..@count { @is_token(piece, index) }
+  @has_form(piece) and @index_in(piece) is none
 }
 
 pub spec fn Tokens.has_key_at(self, text: [u8], at: Int) -> Bool {
@@ -232,6 +238,24 @@ pub spec fn is_first_piece(text: [u8], size: Int) -> Bool {
   1 <= size <= text.size
     and (every at in 1..size { text[at] != '[' and (text[at] != ']' or at == size - 1) })
     and (size == text.size or text[size] == '[' or (size > 1 and text[size - 1] == ']'))
+}
+
+pub spec fn first_piece_size(text: [u8]) -> Int {
+  claim every size in 1..=text.size { is_first_piece(text, size) == (size == result) }
+  claim if text.size > 0 { is_first_piece(text, result) }
+
+  if text.size == 0 { return 0 }
+  at = text[1..].find_where(byte => byte == '[' or byte == ']') else return text.size
+  if text[at + 1] == ']' { at + 2 } else { at + 1 }
+}
+
+// The text, cut before each [ and after each ] that doesn't begin a piece.
+pub spec fn pieces_of(text: [u8]) -> [[u8]] {
+  decreases text.size
+
+  if text.size == 0 { return [] }
+  size = first_piece_size(text)
+  [text[..size]] + pieces_of(text[size..])
 }
 
 // So a damaged token can't stand for two spans.
