@@ -17,10 +17,10 @@ pub fn audit(slots: [Slot], order: [Size]) -> List<Problem> {
 
   claim reports_miscounts(slots, order, result)
   claim reports_early_closers(slots, order, result)
+  claim reports_crossing(slots, order, result)
 
   // Nothing harmful goes unreported, and nothing harmless is reported.
-  claim result.is_empty()
-    == (has_each_once(slots, order) and opens_first(slots, order) and nests(slots, order))
+  claim result.is_empty() == is_sound(slots, order)
 
   prove if has_each_once(slots, order) {
     opens_first(slots, order) == not any at in 0..order.size { is_late_opener(slots, order, at) }
@@ -102,6 +102,7 @@ fn crossed_pairs(slots: [Slot], order: [Size], counts: [Size]) -> List<Problem> 
   proved require is_tally(slots, order, counts)
 
   claim if has_each_once(slots, order) { result.is_empty() == nests(slots, order) }
+  claim every problem in result { problem is :crossed(_, _) }
 
   extents = whole_pairs(slots, order, counts)
   nesting.crossings(extents).map(((a, b)) => {
@@ -190,6 +191,16 @@ pub spec fn reports_early_closers(slots: [Slot], order: [Size], problems: [Probl
       problems.has(:closer_first(slots[index].span, slots[closer].span))
     }
   }
+}
+
+pub spec fn reports_crossing(slots: [Slot], order: [Size], problems: [Problem]) -> Bool {
+  not has_each_once(slots, order)
+    or nests(slots, order)
+    or any problem in problems { problem is :crossed(_, _) }
+}
+
+pub spec fn is_sound(slots: [Slot], order: [Size]) -> Bool {
+  has_each_once(slots, order) and opens_first(slots, order) and nests(slots, order)
 }
 
 spec fn is_tally(slots: [Slot], order: [Size], counts: [Size]) -> Bool {

@@ -8,7 +8,7 @@ part proofs/shield
 import ./marks { Slot, gap_end }
 import ./patterns
 import ./problems
-import ./tokens { Tokens, piece_size, pieces_of }
+import ./tokens { Reading, Tokens, piece_size, pieces_of }
 
 pub type Span = marks.Span
 pub type Mark = marks.Mark
@@ -75,6 +75,13 @@ pub fn Shielded.restore(self, reply: Str) -> Restored {
 
   claim problems.reports_miscounts(@slots, came_back, result.problems)
   claim problems.reports_early_closers(@slots, came_back, result.problems)
+  claim problems.reports_crossing(@slots, came_back, result.problems)
+  claim @reports_strays(pieces, result.problems)
+  claim result.repaired == @repairs_in(pieces)
+
+  // Nothing harmful goes unreported, and nothing harmless is reported.
+  claim result.problems.is_empty()
+    == (problems.is_sound(@slots, came_back) and not pieces.any(piece => @tokens.is_stray(piece)))
 
   // Shielding and immediately restoring gives the original exactly, with nothing to report.
   claim if reply == @text {
@@ -87,6 +94,9 @@ pub fn Shielded.restore(self, reply: Str) -> Restored {
   while not rest.is_empty() {
     invariant done + pieces_of(rest) == pieces
     invariant text == @restored_form(done) and order == @order_in(done)
+    invariant repaired == @repairs_in(done)
+    invariant @reports_strays(done, strays)
+    invariant strays.is_empty() == not done.any(piece => @tokens.is_stray(piece))
     invariant if reply == @text {
       is_in_gap(@source, @slots, order.size, text.size)
         and text.bytes == @source.bytes[..text.size]
@@ -100,25 +110,42 @@ pub fn Shielded.restore(self, reply: Str) -> Restored {
     piece = rest[..piece_size(rest)]
     proof if reply == @text { next_piece(self, order.size, text.size, piece.size) }
     rest = rest[piece.size..]
+    reading = @tokens.read(piece)
+    found = @strays_in(piece, reading, text.size)
+    proof one_more_piece(self, done, strays, piece, found)
     spec done = done + [piece.bytes]
-    match @tokens.read(piece) {
-      :issued(index) => {
-        span = @slots[index].span
-        order.push(index)
-        if piece != @tokens.spell(index) { repaired.push(span) }
-        text.add(@original(span))
-        continue
-      }
-      :invented => strays.push(:invented(text.size, piece))
-      :garbled => strays.push(:garbled(text.size))
-      :ordinary => for at in @tokens.loose_keys(piece) { strays.push(:garbled(text.size + at)) }
-    }
+    strays.append(found)
 
-    text.add(piece)
+    if reading is :issued(index) {
+      span = @slots[index].span
+      order.push(index)
+      if piece != @tokens.spell(index) { repaired.push(span) }
+      text.add(@original(span))
+    } else {
+      text.add(piece)
+    }
   }
 
   proof if reply == @text { unmoved_is_sound(@slots, order) }
-  Restored { text, problems: problems.audit(@slots, order) + strays, repaired }
+  misplaced = problems.audit(@slots, order)
+  proof strays_stay_reported(self, pieces, misplaced, strays, [])
+  Restored { text, problems: misplaced + strays, repaired }
+}
+
+// Returns what's wrong with one piece, which goes at offset `start` of the restored text.
+fn Shielded.strays_in(self, piece: Str, reading: Reading, start: Size) -> List<Problem> {
+  proved require reading == @tokens.read(piece)
+
+  claim reports_stray(@tokens, piece, start, result)
+  claim result.is_empty() == not @tokens.is_stray(piece)
+  claim if @tokens.avoids(piece) { result.is_empty() }
+
+  match reading {
+    :issued(_) => []
+    :invented => [:invented(start, piece)]
+    :garbled => [:garbled(start)]
+    :ordinary => @tokens.loose_keys(piece).map(at => Problem.garbled(start + at))
+  }
 }
 
 // Returns what the original text has at one of its marked spans.
@@ -151,6 +178,43 @@ spec fn Shielded.restored_form(self, pieces: [[u8]]) -> [u8] {
   } else {
     piece
   })
+}
+
+spec fn Shielded.repairs_in(self, pieces: [[u8]]) -> [Span] {
+  pieces.flat_map(piece => {
+    if @tokens.index_in(piece) is some(index) and piece != @tokens.spelling(index) {
+      [@slots[index].span]
+    } else {
+      []
+    }
+  })
+}
+
+spec fn Shielded.reports_strays(self, pieces: [[u8]], found: [Problem]) -> Bool {
+  every at, piece in pieces {
+    reports_stray(@tokens, piece, @restored_form(pieces[..at]).size, found)
+  }
+}
+
+// The piece is at offset `start` of the restored text.
+spec fn reports_stray(issued: Tokens, piece: [u8], start: Int, found: [Problem]) -> Bool {
+  opaque
+
+  if issued.is_invented(piece) {
+    any problem in found {
+      problem is :invented(at, token) and at == start and token == piece
+    }
+  } else if issued.starts_as_token(piece) {
+    issued.has_form(piece) or reports_garbled(found, start)
+  } else {
+    every at in 0..piece.size {
+      if issued.has_key_at(piece, at) { reports_garbled(found, start + at) }
+    }
+  }
+}
+
+spec fn reports_garbled(found: [Problem], start: Int) -> Bool {
+  any problem in found { problem is :garbled(at) and at == start }
 }
 
 // What the original text has at this slot.

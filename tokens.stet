@@ -79,6 +79,7 @@ pub fn Tokens.read(self, piece: Str) -> Reading {
   // A piece is read as a token exactly if it differs from that token only in case and spaces.
   claim if result is :issued(index) { @index_in(piece) == index } else { @index_in(piece) is none }
   claim (result is :invented) == @is_invented(piece)
+  claim (result is :garbled) == (@starts_as_token(piece) and not @has_form(piece))
   claim (result is :ordinary) == not @starts_as_token(piece)
   claim if @avoids(piece) { result is :ordinary }
 
@@ -225,6 +226,12 @@ pub spec fn Tokens.has_form(self, piece: [u8]) -> Bool {
 
 pub spec fn Tokens.is_invented(self, piece: [u8]) -> Bool {
   @has_form(piece) and @index_in(piece) is none
+}
+
+// The piece isn't a token that was given out, but it starts as one or has the key in it.
+pub spec fn Tokens.is_stray(self, piece: [u8]) -> Bool {
+  @index_in(piece) is none
+    and (@starts_as_token(piece) or any at in 0..piece.size { @has_key_at(piece, at) })
 }
 
 pub spec fn Tokens.has_key_at(self, text: [u8], at: Int) -> Bool {

@@ -59,3 +59,67 @@ proof fn unmoved_is_sound(slots: [Slot], order: [Size]) {
   claim problems.has_each_once(slots, order)
   claim problems.opens_first(slots, order) and problems.nests(slots, order)
 }
+
+proof fn one_more_piece(
+  shielded: Shielded,
+  done: [[u8]],
+  earlier: [Problem],
+  piece: [u8],
+  found: [Problem],
+) {
+  spec start = shielded.restored_form(done).size
+
+  require shielded.reports_strays(done, earlier),
+    reports_stray(shielded.tokens, piece, start, found)
+
+  claim shielded.reports_strays(done + [piece], earlier + found)
+
+  strays_stay_reported(shielded, done, [], earlier, found)
+  stray_stays_reported(shielded.tokens, piece, start, earlier, found, [])
+  prove every at in 0..=done.size { (done + [piece])[..at] == done[..at] }
+}
+
+proof fn strays_stay_reported(
+  shielded: Shielded,
+  pieces: [[u8]],
+  before: [Problem],
+  found: [Problem],
+  after: [Problem],
+) {
+  require shielded.reports_strays(pieces, found)
+
+  claim shielded.reports_strays(pieces, before + found + after)
+
+  prove every at, piece in pieces {
+    reports_stray(
+      shielded.tokens,
+      piece,
+      shielded.restored_form(pieces[..at]).size,
+      before + found + after,
+    )
+  } by {
+    stray_stays_reported(
+      shielded.tokens,
+      piece,
+      shielded.restored_form(pieces[..at]).size,
+      before,
+      found,
+      after,
+    )
+  }
+}
+
+proof fn stray_stays_reported(
+  issued: Tokens,
+  piece: [u8],
+  start: Int,
+  before: [Problem],
+  found: [Problem],
+  after: [Problem],
+) {
+  require reports_stray(issued, piece, start, found)
+
+  claim reports_stray(issued, piece, start, before + found + after)
+
+  prove every at, problem in found { (before + found + after)[before.size + at] == problem }
+}
