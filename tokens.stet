@@ -1,6 +1,9 @@
 // How tokens are spelled, and how they're recognized after an outside process has had them.
 //
 // A token is a key and a number in square brackets, such as [ZQX12].
+
+part proofs/tokens
+
 import unicode
 
 // No character outside ASCII turns into one of a key's letters when its case is changed.
