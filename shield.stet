@@ -169,6 +169,8 @@ fn Shielded.quote(self, span: Span) -> Text { "\"{@original(span)}\" (bytes {spa
 
 // The slot's index for each token among the pieces, in their order.
 spec fn Shielded.order_in(self, pieces: [[u8]]) -> [Size] {
+  claim every index in result { index < @slots.size }
+
   pieces.flat_map(piece => if @tokens.index_in(piece) is some(index) { [index] } else { [] })
 }
 

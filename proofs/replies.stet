@@ -41,6 +41,79 @@ pub proof fn invented_is_reported(
   prove pieces_of(reply)[pieces_of(before).size] == token
 }
 
+// Some prose, and then the token for the slot with this index.
+pub spec data Part { prose: [u8], token: [u8], index: Size }
+
+// Tokens may be moved, dropped and repeated at will, and the prose around them may be anything that
+// doesn't have the key. The result is that prose with the spans in it, and what's reported depends
+// only on which tokens came back and in what order.
+pub proof fn rewrite_is_restored(shielded: Shielded, reply: Str, parts: [Part], tail: [u8]) {
+  spec order = parts.map(part => part.index)
+
+  require reply.bytes == joined(parts) + tail,
+    shielded.are_sound(parts),
+    shielded.tokens.avoids(tail)
+
+  claim if shielded.restore(reply) returns restored {
+    restored.text == shielded.filled_in(parts) + tail
+      and problems.reports_miscounts(shielded.slots, order, restored.problems)
+      and problems.reports_early_closers(shielded.slots, order, restored.problems)
+      and problems.reports_crossing(shielded.slots, order, restored.problems)
+      and restored.problems.is_empty() == problems.is_sound(shielded.slots, order)
+  }
+
+  parts_are_read(shielded, parts, tail)
+}
+
+// Any stretch of the unmarked text will do as that prose, even one that a span was cut out of.
+pub proof fn own_text_is_prose(shielded: Shielded, start: Int, end: Int) {
+  spec unmarked = marks.unmarked_form(shielded.source, shielded.slots)
+
+  require 0 <= start <= end <= unmarked.size
+
+  claim shielded.tokens.avoids(unmarked[start..end])
+
+  tokens.avoids_every_part(shielded.tokens, unmarked, start, end)
+}
+
+// If two spans were marked as a pair, and the closer comes back before the opener first does,
+// that's reported, whatever else is wrong with the reply.
+pub proof fn early_closer_is_reported(
+  shielded: Shielded,
+  marked: [Mark],
+  reply: Str,
+  closer_at: Int,
+  opener_at: Int,
+) {
+  spec order = shielded.order_in(pieces_of(reply))
+  spec opener = shielded.slots[order[opener_at]].span
+  spec closer = shielded.slots[order[closer_at]].span
+
+  require 0 <= closer_at < opener_at < order.size, not order[..opener_at].has(order[opener_at])
+  require marks.has_same_pairs(shielded.slots, marked), marked.has(:pair(opener, closer))
+
+  claim if shielded.restore(reply) returns restored {
+    restored.problems.has(:closer_first(opener, closer))
+  }
+
+  prove shielded.slots[order[opener_at]].closer == order[closer_at]
+  prove order[..opener_at][closer_at] == order[closer_at]
+  prove order[..opener_at].count_of(order[closer_at])
+    > order[..opener_at].count_of(order[opener_at])
+}
+
+spec fn joined(parts: [Part]) -> [u8] { parts.flat_map(part => part.prose + part.token) }
+
+spec fn Shielded.filled_in(self, parts: [Part]) -> [u8] {
+  parts.flat_map(part => part.prose + @hidden(part.index))
+}
+
+spec fn Shielded.are_sound(self, parts: [Part]) -> Bool {
+  every part in parts {
+    @tokens.avoids(part.prose) and @is_whole_token(part.token, part.index)
+  }
+}
+
 // The text runs from the token's [ through its ], and differs from it only in case and spaces.
 spec fn Shielded.is_whole_token(self, text: [u8], index: Size) -> Bool {
   index < @slots.size and @tokens.is_token(text, index) and text.last() == ']'
@@ -62,4 +135,43 @@ proof fn splits_at_token(shielded: Shielded, before: [u8], token: [u8], after: [
   tokens.issued_has_form(shielded.tokens, token, index)
   tokens.token_is_a_piece(shielded.tokens, before, token, after)
   prove shielded.tokens.index_in(token) == index
+}
+
+proof fn parts_are_read(shielded: Shielded, parts: [Part], tail: [u8]) {
+  spec pieces = pieces_of(joined(parts) + tail)
+
+  require shielded.are_sound(parts), shielded.tokens.avoids(tail)
+  decreases parts.size
+
+  claim shielded.restored_form(pieces) == shielded.filled_in(parts) + tail
+  claim shielded.order_in(pieces) == parts.map(part => part.index)
+  claim not pieces.any(piece => shielded.tokens.is_stray(piece))
+
+  prose_is_kept(shielded, tail)
+  if parts.last() is some(last) {
+    earlier = parts[..parts.size - 1]
+    prove parts == earlier + [last]
+    prove joined(parts) + tail == joined(earlier) + last.prose + last.token + tail
+    parts_are_read(shielded, earlier, last.prose)
+    splits_at_token(shielded, joined(earlier) + last.prose, last.token, tail, last.index)
+    prove not shielded.tokens.is_stray(last.token)
+  }
+}
+
+proof fn prose_is_kept(shielded: Shielded, prose: [u8]) {
+  require shielded.tokens.avoids(prose)
+  decreases prose.size
+
+  claim shielded.restored_form(pieces_of(prose)) == prose
+  claim shielded.order_in(pieces_of(prose)).is_empty()
+  claim not pieces_of(prose).any(piece => shielded.tokens.is_stray(piece))
+
+  if prose.size > 0 {
+    size = tokens.first_piece_size(prose)
+    tokens.avoids_every_part(shielded.tokens, prose, 0, size)
+    tokens.avoids_every_part(shielded.tokens, prose, size, prose.size)
+    tokens.keyless_is_ordinary(shielded.tokens, prose[..size])
+    prose_is_kept(shielded, prose[size..])
+    prove pieces_of(prose) == [prose[..size]] + pieces_of(prose[size..])
+  }
 }

@@ -61,3 +61,17 @@ proof fn bracket_starts_a_piece(before: [u8], rest: [u8]) {
     bracket_starts_a_piece(before[size..], rest)
   }
 }
+
+pub proof fn keyless_is_ordinary(tokens: Tokens, piece: [u8]) {
+  require tokens.avoids(piece)
+
+  claim tokens.index_in(piece) is none and not tokens.is_stray(piece)
+
+  if tokens.index_in(piece) is some(index) { issued_has_form(tokens, piece, index) }
+  prove every at in 0..piece.size { not tokens.has_key_at(piece, at) } by {
+    if tokens.has_key_at(piece, at) {
+      avoids_every_part(tokens, piece, at, at + tokens.key.size)
+      key_in_any_case(tokens, piece[at..at + tokens.key.size])
+    }
+  }
+}
