@@ -17,6 +17,7 @@ const digits = ascii_set("0123456789")
 // So a token that loses or gains a digit never turns into another one.
 pub type Tokens { key: Text, first: Int, pub readonly count: Size }
   claim 1 <= @first <= 1 << 60 and is_key(@key)
+  claim is_power_of_ten(@first) and @count <= 9 * @first
 
 pub type Reading =
   | ordinary      // It isn't a token.
@@ -29,7 +30,11 @@ pub fn Tokens.new(texts: [Str], count: Size) -> Tokens {
   claim result.count == count and every text in texts { result.avoids(text) }
 
   var first = 1
-  while 9 * first < count { first *= 10 }
+  while 9 * first < count {
+    invariant is_power_of_ten(first)
+
+    first *= 10
+  }
 
   var key: Text = key_stem
   for at, text in texts {
@@ -190,6 +195,10 @@ spec fn is_space_code(code: Int) -> Bool {
     or unicode.is_default_ignorable_spec(code)
 }
 
+spec fn is_power_of_ten(n: Int) -> Bool {
+  n == 1 or (n >= 10 and n % 10 == 0 and is_power_of_ten(n / 10))
+}
+
 spec fn is_key(key: [u8]) -> Bool {
   key.size > 0 and every byte in key { 'A' <= byte <= 'Z' }
 }
@@ -274,6 +283,16 @@ pub proof fn tokens_differ(tokens: Tokens, a: Size, b: Size) {
 
   spelling_is_squeezed(tokens, a)
   spelling_is_squeezed(tokens, b)
+}
+
+// So a token that loses or gains a visible character can't pass for another.
+pub proof fn tokens_have_one_width(tokens: Tokens, a: Size, b: Size) {
+  require a < tokens.count, b < tokens.count
+
+  claim tokens.spelling(a).size == tokens.spelling(b).size
+
+  same_digit_count(tokens.first, tokens.first + a)
+  same_digit_count(tokens.first, tokens.first + b)
 }
 
 pub proof fn spelling_is_squeezed(tokens: Tokens, index: Size) {

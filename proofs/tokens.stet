@@ -1,4 +1,4 @@
-// Why a token is always a piece of its own.
+// Why a token is always a piece of its own, and other lemmas about tokens.
 part of tokens
 
 // Whatever is around it can't hide a token, whether it was given out or invented.
@@ -74,4 +74,13 @@ pub proof fn keyless_is_ordinary(tokens: Tokens, piece: [u8]) {
       key_in_any_case(tokens, piece[at..at + tokens.key.size])
     }
   }
+}
+
+proof fn same_digit_count(first: Int, number: Int) {
+  require is_power_of_ten(first), first <= number < 10 * first
+  decreases first
+
+  claim decimal(number).size == decimal(first).size
+
+  if first > 1 { same_digit_count(first / 10, number / 10) }
 }
