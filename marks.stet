@@ -41,6 +41,7 @@ pub data Slot { span: Span, closer: Size? = none }
 // Checks the marks, which may be in any order, and returns their spans in the order of the text.
 pub fn arrange(source: Str, marks: [Mark]) -> List<Slot> fails MarkError {
   claim succeeds == are_good(source, marks)
+  claim if succeeds { are_whole(result, source) and closers_exist(result) }
   claim if succeeds { are_apart(result, source.size) and are_nested(result) }
   claim if succeeds {
     has_same_spans(result, marks) and has_same_pairs(result, marks)
@@ -243,6 +244,19 @@ pub spec fn are_apart(slots: [Slot], text_size: Int) -> Bool {
   every index, slot in slots {
     0 <= slot.span.start < slot.span.end <= text_size
       and if index > 0 { slots[index - 1].span.end <= slot.span.start }
+  }
+}
+
+// No span splits a character.
+pub spec fn are_whole(slots: [Slot], text: [u8]) -> Bool {
+  every slot in slots {
+    text.is_boundary(slot.span.start) and text.is_boundary(slot.span.end)
+  }
+}
+
+pub spec fn closers_exist(slots: [Slot]) -> Bool {
+  every slot in slots {
+    if slot.closer is some(closer) { closer < slots.size }
   }
 }
 

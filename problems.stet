@@ -1,5 +1,5 @@
 // What an outside process can do wrong with tokens, and how that's found from their order.
-import ./marks { Slot, Span }
+import ./marks { Slot, Span, closers_exist }
 import ./nesting { Extent }
 
 // A Span here is a place in the original text. An Int is a byte offset in the restored text.
@@ -14,6 +14,7 @@ pub type Problem =
 // `order` has the slot's index for each token that came back, in the order that they did.
 pub fn audit(slots: [Slot], order: [Size]) -> List<Problem> {
   require every index in order { index < slots.size }
+  proved require closers_exist(slots)
 
   claim reports_miscounts(slots, order, result)
   claim reports_early_closers(slots, order, result)
@@ -66,6 +67,8 @@ fn miscounts(slots: [Slot], counts: [Size]) -> List<Problem> {
 // A closer is early if it's still waiting for an opener when one comes. That holds for a repeated
 // tag too, so <b></b></b><b> has an early closer and <b></b><b></b> doesn't.
 fn early_closers(slots: [Slot], order: [Size]) -> List<Problem> {
+  proved require fits(slots, order)
+
   claim reports_early_closers(slots, order, result)
   claim if not result.is_empty() {
     any at in 0..order.size { is_late_opener(slots, order, at) }
@@ -99,7 +102,7 @@ fn early_closers(slots: [Slot], order: [Size]) -> List<Problem> {
 // Only pairs that came back once and in order take part. Any other has no clear extent, and is
 // reported for that.
 fn crossed_pairs(slots: [Slot], order: [Size], counts: [Size]) -> List<Problem> {
-  proved require is_tally(slots, order, counts)
+  proved require fits(slots, order) and is_tally(slots, order, counts)
 
   claim if has_each_once(slots, order) { result.is_empty() == nests(slots, order) }
   claim every problem in result { problem is :crossed(_, _) }
@@ -111,7 +114,7 @@ fn crossed_pairs(slots: [Slot], order: [Size], counts: [Size]) -> List<Problem> 
 }
 
 fn whole_pairs(slots: [Slot], order: [Size], counts: [Size]) -> List<Extent> {
-  proved require is_tally(slots, order, counts)
+  proved require fits(slots, order) and is_tally(slots, order, counts)
 
   claim nesting.is_in_order(result)
   claim every extent in result {
@@ -154,6 +157,8 @@ fn whole_pairs(slots: [Slot], order: [Size], counts: [Size]) -> List<Extent> {
 }
 
 fn last_positions(slot_count: Size, order: [Size]) -> List<Size> {
+  proved require every index in order { index < slot_count }
+
   claim result.size == slot_count
   claim every index in 0..slot_count {
     if order.count_of(index) > 0 { result[index] < order.size and order[result[index]] == index }
@@ -201,6 +206,11 @@ pub spec fn reports_crossing(slots: [Slot], order: [Size], problems: [Problem]) 
 
 pub spec fn is_sound(slots: [Slot], order: [Size]) -> Bool {
   has_each_once(slots, order) and opens_first(slots, order) and nests(slots, order)
+}
+
+// Every index in the order, and every closer, is that of a slot.
+spec fn fits(slots: [Slot], order: [Size]) -> Bool {
+  closers_exist(slots) and every index in order { index < slots.size }
 }
 
 spec fn is_tally(slots: [Slot], order: [Size], counts: [Size]) -> Bool {

@@ -22,6 +22,7 @@ pub type Shielded { pub readonly text: Text, source: Text, slots: List<Slot>, to
   claim @tokens.count == @slots.size and @tokens.avoids(@source)
   claim @tokens.avoids(marks.unmarked_form(@source, @slots))
   claim marks.are_apart(@slots, @source.size) and marks.are_nested(@slots)
+  claim marks.are_whole(@slots, @source) and marks.closers_exist(@slots)
   claim @text == shielded_from(@source, @slots, @tokens, 0, 0)
 
 // The text can be trusted only if there are no problems.
@@ -38,6 +39,8 @@ pub fn find_marks(source: Str, wanted: [Pattern]) -> List<Mark> { patterns.find(
 
 // Swaps each marked span for a token. The same text and marks always get the same tokens.
 pub fn protect(source: Str, marked: [Mark]) -> Shielded fails MarkError {
+  claim never panics
+  claim terminates
   claim succeeds == marks.are_good(source, marked)
   claim if succeeds { result.source == source }
 
@@ -69,6 +72,9 @@ pub fn protect(source: Str, marked: [Mark]) -> Shielded fails MarkError {
 pub fn Shielded.restore(self, reply: Str) -> Restored {
   spec pieces = pieces_of(reply)
   spec came_back = @order_in(pieces)
+
+  claim never panics
+  claim terminates
 
   // Each token is replaced by its own span, and nothing else is changed.
   claim result.text == @restored_form(pieces)
