@@ -1,0 +1,25 @@
+// Runs the size that the README quotes, and texts that are built to be slow, through a real build.
+// Work that grew with the square of the size would take hours on any of them.
+import shield
+
+type Mismatch { name: Text }
+
+fn round_trip(name: Str, source: Str, mark_count: Int) {
+  marks = shield.find_marks(source, [:tags, :phrase("Acme"), :between("`", "`")])
+  shielded = shield.protect(source, marks)
+  restored = shielded.restore(shielded.text)
+  if marks.size != mark_count or restored.text != source or not restored.problems.is_empty() {
+    fail Mismatch { name }
+  }
+}
+
+fn main() {
+  line = "Get Acme from <a href=\"acme.html\" id='get'>this page</a>, and then run `make`.\n\n"
+  round_trip("80 MB with four million spans", line.repeat(1_000_000), 3_000_000)
+
+  count = 500_000
+  round_trip("tags in quoted values", "<a " + "x=\"<a \" ".repeat(count), 0)
+  round_trip("deep nesting", "<a>".repeat(count) + "</a>".repeat(count), count)
+  round_trip("keys split by spans", "[Z<br>QXV1] [ZQ<br>XQ2] [zqx<br>x3]".repeat(count), 3 * count)
+  round_trip("only brackets", "[]][".repeat(count), 0)
+}
