@@ -117,19 +117,20 @@ pub fn Shielded.restore(self, reply: Str) -> Restored {
     proof if reply == @text { next_piece(self, order.size, text.size, piece.size) }
     rest = rest[piece.size..]
     reading = @tokens.read(piece)
-    found = @strays_in(piece, reading, text.size)
-    proof one_more_piece(self, done, strays, piece, found)
-    spec done = done + [piece.bytes]
-    strays.append(found)
-
     if reading is :issued(index) {
+      proof one_more_piece(self, done, strays, piece, [])
       span = @slots[index].span
       order.push(index)
       if piece != @tokens.spell(index) { repaired.push(span) }
       text.add(@original(span))
     } else {
+      found = @strays_in(piece, reading, text.size)
+      proof one_more_piece(self, done, strays, piece, found)
+      if not found.is_empty() { strays.append(found) }
       text.add(piece)
     }
+
+    spec done = done + [piece.bytes]
   }
 
   proof if reply == @text { unmoved_is_sound(@slots, order) }
@@ -139,7 +140,7 @@ pub fn Shielded.restore(self, reply: Str) -> Restored {
 }
 
 // Returns what's wrong with one piece, which goes at offset `start` of the restored text.
-fn Shielded.strays_in(self, piece: Str, reading: Reading, start: Size) -> List<Problem> {
+inline fn Shielded.strays_in(self, piece: Str, reading: Reading, start: Size) -> List<Problem> {
   proved require reading == @tokens.read(piece)
 
   claim reports_stray(@tokens, piece, start, result)
