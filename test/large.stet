@@ -2,7 +2,7 @@
 // Work that grew with the square of the size would take hours on any of them.
 import shield
 
-type Mismatch { name: Text }
+data Mismatch { name: Text }
 
 fn round_trip(name: Str, source: Str, mark_count: Int) {
   marks = shield.find_marks(source, [:tags, :phrase("Acme"), :between("`", "`")])
