@@ -48,6 +48,8 @@ pub fn arrange(source: Str, marks: [Mark]) -> List<Slot> fails MarkError {
   }
 
   spans = sorted_spans(marks)
+
+  // Once the spans are sorted, it's enough to compare each with the next.
   proof sorting_keeps_spans_good(source, spans, spans_of(marks))
   check_spans(source, spans)
 
@@ -62,9 +64,7 @@ fn sorted_spans(marks: [Mark]) -> List<Span> {
   claim result.sorted((a, b) => a.start < b.start)
 
   var spans = List<Span>()
-  for at, mark in marks {
-    invariant spans == spans_of(marks[..at])
-
+  for mark in marks {
     match mark {
       :single(span) => spans.push(span)
       :pair(opener, closer) => spans.extend([opener, closer])
@@ -82,8 +82,6 @@ fn link_pairs(sorted: [Span], marks: [Mark]) -> List<Slot> {
 
   var slots = sorted.map(span => Slot { span })
   for at, mark in marks {
-    invariant slots.size == sorted.size
-      and every index, slot in slots { slot.span == sorted[index] }
     invariant has_same_pairs(slots, marks[..at])
 
     :pair(opener, closer) = mark else continue

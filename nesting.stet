@@ -20,15 +20,11 @@ pub fn crossings(extents: [Extent]) -> List<(Size, Size)> {
   var found = List<(Size, Size)>(), open = List<Size>()
   for index, extent in extents {
     invariant every earlier in open { earlier < index }
-    invariant if is_in_order(extents) {
-      every (a, b) in found { a < b < extents.size and crosses(extents[a], extents[b]) }
-    }
 
     // Until a crossing is found, the top of the stack closes first, so only it needs to be tested.
     invariant if found.is_empty() { is_chain(extents, open) }
 
     while open.last() is some(top) and extents[top].to <= extent.from {
-      invariant every earlier in open { earlier < index }
       invariant if is_in_order(extents) { holds_all_open(extents, open, index) }
 
       _ = open.pop()

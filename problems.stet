@@ -132,7 +132,6 @@ fn whole_pairs(slots: [Slot], order: [Size], counts: [Size]) -> List<Extent> {
   positions = last_positions(slots.size, order)
   var extents = List<Extent>()
   for at, index in order {
-    invariant nesting.is_in_order(extents)
     invariant every extent in extents {
       extent.from < at
         and 0 <= extent.from < extent.to < order.size

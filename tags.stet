@@ -62,6 +62,7 @@ fn Reader.tag_end(edit self, from: Size) -> Int? {
   @is_dead_end.grow_to(at, false)
   at = from
   while not @is_stuck(at) {
+    // Only real dead ends are marked.
     invariant end_from(@source, at) is none
     decreases @source.size - at
 

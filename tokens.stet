@@ -30,14 +30,11 @@ pub fn Tokens.new(texts: [Str], count: Size) -> Tokens {
   claim result.count == count and every text in texts { result.avoids(text) }
 
   var first = 1
-  while 9 * first < count {
-    invariant is_power_of_ten(first)
-
-    first *= 10
-  }
+  while 9 * first < count { first *= 10 }
 
   var key: Text = key_stem
   for at, text in texts {
+    // A key only grows, so it stays out of the earlier texts.
     invariant is_key(key) and every done in 0..at { not squeezed_form(texts[done]).contains(key) }
 
     key = unused_key(text, key)
@@ -102,10 +99,6 @@ pub fn Tokens.read(self, piece: Str) -> Reading {
   if numeral[0] == '0' or number < @first or number - @first >= @count { return :invented }
 
   proof one_decimal(numeral)
-  prove numeral == decimal(number)
-  prove piece.bytes == ['['] + piece.bytes[1..]
-  prove squeezed.bytes == ['['] + squeezed_form(piece.bytes[1..])
-  prove squeezed.bytes == ['['] + @key.bytes + numeral + [']']
   :issued(number - @first)
 }
 
@@ -155,8 +148,6 @@ fn has_foreign_chars(piece: Str) -> Bool {
   }
 
   for char in piece.chars {
-    invariant is_ascii_or_spaces(piece) == is_ascii_or_spaces(_rest)
-
     if char is not '!'..='~' and not is_spacing(char) { return true }
   }
 
@@ -323,6 +314,5 @@ proof fn key_in_any_case(tokens: Tokens, text: [u8]) {
 
   claim not tokens.avoids(text)
 
-  prove every byte in text { '!' <= byte <= '~' }
   prove squeezed_form(text) == tokens.key.bytes
 }

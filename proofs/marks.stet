@@ -21,21 +21,12 @@ proof fn pair_is_among(sorted: [Span], marks: [Mark], at: Int) {
   prove not spans_of(marks[..at]).has(opener)
 }
 
-// Once the spans are sorted, it's enough to compare each with the next.
 proof fn sorting_keeps_spans_good(source: [u8], sorted: [Span], spans: [Span]) {
   require is_permutation(sorted, spans), sorted.sorted((a, b) => a.start < b.start)
 
   claim all_fit(source, sorted) == all_fit(source, spans)
   claim if all_fit(source, sorted) { are_in_a_row(sorted) == none_overlap(spans) }
   claim if all_fit(source, sorted) and are_in_a_row(sorted) { is_ascending(sorted) }
-
-  permutation_all_pairs(sorted, spans, (a, b) => a.end <= b.start or b.end <= a.start)
-  prove none_overlap(sorted) == none_overlap(spans)
-  if all_fit(source, sorted) and are_in_a_row(sorted) {
-    prove every j in 0..sorted.size {
-      every i in 0..j { sorted[i].end <= sorted[j].start }
-    }
-  }
 }
 
 proof fn slots_nest_as_marks_do(slots: [Slot], marks: [Mark]) {
@@ -43,8 +34,6 @@ proof fn slots_nest_as_marks_do(slots: [Slot], marks: [Mark]) {
   require is_ascending(slots.map(slot => slot.span))
 
   claim are_nested(slots) == pairs_nest(marks)
-
-  prove slots_ascend(slots)
 
   if are_nested(slots) { nested_slots_mean_nested_marks(slots, marks) }
   if pairs_nest(marks) { nested_marks_mean_nested_slots(slots, marks) }

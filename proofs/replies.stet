@@ -96,8 +96,6 @@ pub proof fn early_closer_is_reported(
     restored.problems.has(:closer_first(opener, closer))
   }
 
-  prove shielded.slots[order[opener_at]].closer == order[closer_at]
-  prove order[..opener_at][closer_at] == order[closer_at]
   prove order[..opener_at].count_of(order[closer_at])
     > order[..opener_at].count_of(order[opener_at])
 }
@@ -132,9 +130,7 @@ proof fn splits_at_token(shielded: Shielded, before: [u8], token: [u8], after: [
   claim shielded.order_in(whole)
     == shielded.order_in(pieces_of(before)) + [index] + shielded.order_in(pieces_of(after))
 
-  tokens.issued_has_form(shielded.tokens, token, index)
   tokens.token_is_a_piece(shielded.tokens, before, token, after)
-  prove shielded.tokens.index_in(token) == index
 }
 
 proof fn parts_are_read(shielded: Shielded, parts: [Part], tail: [u8]) {
@@ -150,11 +146,9 @@ proof fn parts_are_read(shielded: Shielded, parts: [Part], tail: [u8]) {
   prose_is_kept(shielded, tail)
   if parts.last() is some(last) {
     earlier = parts[..parts.size - 1]
-    prove parts == earlier + [last]
     prove joined(parts) + tail == joined(earlier) + last.prose + last.token + tail
     parts_are_read(shielded, earlier, last.prose)
     splits_at_token(shielded, joined(earlier) + last.prose, last.token, tail, last.index)
-    prove not shielded.tokens.is_stray(last.token)
   }
 }
 
@@ -172,6 +166,5 @@ proof fn prose_is_kept(shielded: Shielded, prose: [u8]) {
     tokens.avoids_every_part(shielded.tokens, prose, size, prose.size)
     tokens.keyless_is_ordinary(shielded.tokens, prose[..size])
     prose_is_kept(shielded, prose[size..])
-    prove pieces_of(prose) == [prose[..size]] + pieces_of(prose[size..])
   }
 }

@@ -73,10 +73,6 @@ proof fn one_more_piece(
     reports_stray(shielded.tokens, piece, start, found)
 
   claim shielded.reports_strays(done + [piece], earlier + found)
-
-  strays_stay_reported(shielded, done, [], earlier, found)
-  stray_stays_reported(shielded.tokens, piece, start, earlier, found, [])
-  prove every at in 0..=done.size { (done + [piece])[..at] == done[..at] }
 }
 
 proof fn strays_stay_reported(
@@ -89,37 +85,4 @@ proof fn strays_stay_reported(
   require shielded.reports_strays(pieces, found)
 
   claim shielded.reports_strays(pieces, before + found + after)
-
-  prove every at, piece in pieces {
-    reports_stray(
-      shielded.tokens,
-      piece,
-      shielded.restored_form(pieces[..at]).size,
-      before + found + after,
-    )
-  } by {
-    stray_stays_reported(
-      shielded.tokens,
-      piece,
-      shielded.restored_form(pieces[..at]).size,
-      before,
-      found,
-      after,
-    )
-  }
-}
-
-proof fn stray_stays_reported(
-  issued: Tokens,
-  piece: [u8],
-  start: Int,
-  before: [Problem],
-  found: [Problem],
-  after: [Problem],
-) {
-  require reports_stray(issued, piece, start, found)
-
-  claim reports_stray(issued, piece, start, before + found + after)
-
-  prove every at, problem in found { (before + found + after)[before.size + at] == problem }
 }

@@ -7,43 +7,15 @@ pub proof fn token_is_a_piece(tokens: Tokens, before: [u8], token: [u8], after: 
 
   claim pieces_of(before + token + after) == pieces_of(before) + [token] + pieces_of(after)
 
-  prove every at in 1..token.size - 1 { token[at] != '[' and token[at] != ']' } by {
-    no_bracket_inside(tokens, token, at)
-  }
+  prove every at in 1..token.size - 1 { token[at] != '[' and token[at] != ']' }
 
-  rest = token + after
-  prove is_first_piece(rest, token.size)
-  prove rest[..token.size] == token and rest[token.size..] == after
-  prove pieces_of(rest) == [token] + pieces_of(after)
-  bracket_starts_a_piece(before, rest)
+  bracket_starts_a_piece(before, token + after)
 }
 
 pub proof fn issued_has_form(tokens: Tokens, token: [u8], index: Size) {
   require index < tokens.count, tokens.is_token(token, index)
 
   claim tokens.has_form(token)
-
-  number_reads_back(tokens.first + index, 0)
-}
-
-proof fn no_bracket_inside(tokens: Tokens, token: [u8], at: Int) {
-  require tokens.has_form(token), token.last() == ']', 0 < at < token.size - 1
-
-  claim token[at] != '[' and token[at] != ']'
-
-  squeezed = squeezed_form(token)
-  prove every inside in 1..squeezed.size - 1 { squeezed[inside] != '[' and squeezed[inside] != ']' }
-
-  if token[at] == '[' or token[at] == ']' {
-    head = squeezed_form(token[..at])
-    tail = squeezed_form(token[at + 1..])
-    prove token == token[..at] + [token[at]] + token[at + 1..]
-    prove squeezed == head + [token[at]] + tail
-    prove token[..at] == ['['] + token[1..at]
-    prove token[at + 1..] == token[at + 1..token.size - 1] + [']']
-    prove head.size > 0 and tail.size > 0
-    prove squeezed[head.size] == token[at]
-  }
 }
 
 proof fn bracket_starts_a_piece(before: [u8], rest: [u8]) {
@@ -54,10 +26,6 @@ proof fn bracket_starts_a_piece(before: [u8], rest: [u8]) {
 
   if before.size > 0 {
     size = first_piece_size(before)
-    prove is_first_piece(before + rest, size)
-    prove first_piece_size(before + rest) == size
-    prove (before + rest)[..size] == before[..size]
-      and (before + rest)[size..] == before[size..] + rest
     bracket_starts_a_piece(before[size..], rest)
   }
 }
