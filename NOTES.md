@@ -23,6 +23,8 @@
 - Every copy of a repeated token is restored. A missing span isn't put back anywhere.
 - What remains of a garbled token stays in the text, and its span is reported as missing too. If the
   key itself was misspelled, or lost its bracket and gained a space, the span is only missing.
+- The key avoids my text as it's written, and with its spans cut out. If the outside process rewords
+  the text into something that spells a token, that's taken for the token.
 - A pair may move into or out of another, as long as they still nest.
 - Crossing is only checked among pairs whose tags came back once and in order, since the others are
   reported already. If pairs cross in many ways, at least one is reported, but maybe not all.

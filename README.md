@@ -56,15 +56,32 @@ If your text already has the letters ZQX, or would with its spans cut out, the t
 There's no limit on size. Protecting 80 MB of text with four million spans takes about a second, and so does restoring it.
 
 ## What's proved
-These hold for every call that returns.
-- If `protect` accepts your marks, restoring its text untouched gives exactly the original, with no problems and no repairs.
-- The tokens' key is nowhere in the original, in any case or spacing.
-- A bracketed piece is read as a token only if its visible ASCII characters spell that token in some case, and no two tokens are spelled alike. One that differs only in case and ordinary spaces is always read as its token.
-- Among the tokens that were found, each missing or repeated one is reported, and so is each closing tag that lands before its opener. Their order draws no complaint exactly if each came back once, each pair opens before it closes, and no two pairs cross.
+Here a space is any of Unicode's white space or invisible (default ignorable) characters. To see the claims, run `stet prove --list-claims`.
+
+`protect`, for any text and marks:
+- It refuses your marks exactly if a span is empty, is out of range, splits a character or overlaps another, or if a pair is reversed or crosses another.
+- It swaps each span that you marked for one token, changes nothing else, and pairs just the spans that you paired.
+- The tokens' key is nowhere in the original, in any case or spacing. Nor is it in the original with its spans cut out, so dropping or moving tokens can't make your text spell one.
+- No two tokens are spelled alike, and they're all the same length.
+
+`restore`, for any reply:
+- An untouched text gives exactly the original, with no problems and no repairs.
+- Wherever a token is, it's replaced by its own span, even if its case was changed or spaces were added inside it. Nothing else is taken for a token or changed. `repaired` lists just the tokens that weren't spelled as they were sent.
+- Each missing, repeated or invented token is reported, and so is each closing tag that lands before its opener. If every token came back once and some pairs cross, a crossing is reported.
+- A token that can't be read is reported as garbled if it still begins with its bracket and its key. So is the key when it's loose in the text, with no spaces inside it.
+- There are no problems exactly if each token came back once, each pair opens before it closes, no two pairs cross, and nothing is invented or garbled. Text that doesn't have the key never draws a complaint, and that includes any stretch of your own unmarked text.
+
+Neither call panics or runs forever, as long as there's enough memory.
+
+The proofs are in proofs/ and beside the code. They assume what Stet's standard library and its `unicode` package claim. They can't cover a service that writes a token's exact form by itself, since nothing tells that from the token.
 
 ## What's only tested
-- Finding the tokens in a rewritten reply, putting the spans in their places, and passing on what the checks above report.
-- Repairing other kinds of space, and reporting invented and garbled tokens.
-- That `protect` accepts all good marks, and hides and pairs just the spans that you marked.
-- `find_marks` and `describe`.
-- That no call panics. `original` and `describe` check as they run that a span fits the text, and panic if it doesn't.
+- That when a reply has problems, each one that's listed is real, and is listed once. That includes which two pairs a crossing names.
+- That a crossing is still listed when other tokens are missing or repeated.
+- That no character outside ASCII turns into a letter of the key when its case is changed.
+- Which `MarkError` you get for bad marks, its wording, and `describe`.
+- `find_marks`, including that `protect` accepts what it finds, and that it doesn't panic. Just one part is proved: remembering unfinished tags never changes where a tag ends.
+- Speed. test/large.stet runs 80 MB, and texts that are built to be slow.
+
+## What's checked at run time
+`original` and `describe` check that the span you give them fits the text, and panic if it doesn't.
