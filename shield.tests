@@ -53,6 +53,11 @@ test "a token whose brackets were lost or changed isn't left in the text unrepor
   expect sentence().restore("[ZQX1] [ZQX2] jazz Q x").problems == []
 }
 
+test "a token that lost its ] doesn't hide what remains of others" {
+  restored = sentence().restore("[ZQX1 and ZQX2]")
+  expect restored.problems == [:missing(acme), :missing(make), :garbled(0), :garbled(10)]
+}
+
 test "a token that lost a digit could stand for several spans, so it isn't restored" {
   shielded =
     protect("abcdefghijkl", List.filled_by(12, at => :single(Span { start: at, end: at + 1 })))
