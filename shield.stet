@@ -213,12 +213,13 @@ spec fn reports_stray(issued: Tokens, piece: [u8], start: Int, found: [Problem])
     any problem in found {
       problem is :invented(at, token) and at == start and token == piece
     }
-  } else if issued.starts_as_token(piece) {
-    issued.has_form(piece) or reports_garbled(found, start)
+  } else if issued.has_form(piece) {
+    true
   } else {
-    every at in 0..piece.size {
-      if issued.has_key_at(piece, at) { reports_garbled(found, start + at) }
-    }
+    (if issued.starts_as_token(piece) { reports_garbled(found, start) })
+      and every at in 0..piece.size {
+        if issued.has_loose_key_at(piece, at) { reports_garbled(found, start + at) }
+      }
   }
 }
 

@@ -156,6 +156,29 @@ test "any reply can be read" (reply: Str, parts: [(Fragment, Bool)]) {
   }
 }
 
+const remains = ["[ZQX1", "[ zqx 2", "[Z QX", "[語ZQX1", "ZQX2]", "(zqx1)", "【ZQX9】", "zQx"]
+
+type Remains = Int where 0 <= it < remains.size
+
+test "what remains of each token is reported once, where it is" (parts: [(Remains, Bool)]) {
+  var reply = "", text = "", expected = List<Problem>()
+  for (pick, follows_token) in parts {
+    reply.add(if follows_token { "[ZQX1]" } else { " é " })
+    text.add(if follows_token { "Acme" } else { " é " })
+
+    // The offset is that of the token's own bracket if it still has one, and otherwise its key's.
+    left = remains[pick]
+    expected.push(:garbled(text.size + (left.find_in(ascii_set("[Zz")) else panic("no key"))))
+    reply.add(left)
+    text.add(left)
+  }
+
+  restored = sentence().restore(reply)
+  expect restored.text == text
+  expect restored.problems.filter(problem => problem is not :missing(_) | :repeated(_, _))
+    == expected
+}
+
 test "a closing tag that lands before its opener is restored, and reported" {
   opener = Span { start: 0, end: 3 }
   closer = Span { start: 7, end: 11 }

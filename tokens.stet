@@ -241,6 +241,12 @@ pub spec fn Tokens.has_key_at(self, text: [u8], at: Int) -> Bool {
   0 <= at <= text.size - @key.size and text[at..at + @key.size].equals_no_case_ascii(@key)
 }
 
+// The key is at this offset, and it isn't the one that follows a token's opening bracket.
+pub spec fn Tokens.has_loose_key_at(self, piece: [u8], at: Int) -> Bool {
+  @has_key_at(piece, at)
+    and (not @starts_as_token(piece) or any before in 1..at { '!' <= piece[before] <= '~' })
+}
+
 // The text doesn't have the tokens' key, in any case or spacing.
 pub spec fn Tokens.avoids(self, text: [u8]) -> Bool { not squeezed_form(text).contains(@key) }
 
