@@ -150,7 +150,9 @@ inline fn Shielded.strays_in(self, piece: Str, reading: Reading, start: Size) ->
   match reading {
     :issued(_) => []
     :invented => [:invented(start, piece)]
-    :garbled => [:garbled(start)]
+    :garbled => {
+      [Problem.garbled(start)] + @tokens.later_keys(piece).map(at => Problem.garbled(start + at))
+    }
     :ordinary => @tokens.loose_keys(piece).map(at => Problem.garbled(start + at))
   }
 }

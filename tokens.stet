@@ -12,6 +12,7 @@ const key_endings = ["V", "Q", "X"]
 
 const brackets = ascii_set("[]")
 const digits = ascii_set("0123456789")
+const visible = ascii_set_where(byte => byte is '!'..='~')
 
 // The tokens for one text. They're numbered from `first`, which gives every number the same width.
 // So a token that loses or gains a digit never turns into another one.
@@ -123,6 +124,17 @@ pub fn Tokens.loose_keys(self, piece: Str) -> List<Int> {
   }
 
   found
+}
+
+// Returns where the key is in a garbled piece, apart from the one that follows its bracket. A token
+// that lost its ] runs on to the next bracket, so its piece may hold what remains of others.
+pub fn Tokens.later_keys(self, piece: Str) -> List<Int> {
+  proved require @starts_as_token(piece)
+
+  claim every at in 0..piece.size { result.has(at) == @has_loose_key_at(piece, at) }
+
+  own = 1 + (piece.bytes[1..].find_in(visible) else panic("a garbled piece has the key"))
+  @loose_keys(piece).filter(at => at > own)
 }
 
 // Keeps just the visible ASCII characters, in capitals. Changed case and added spaces make no
