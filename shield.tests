@@ -190,6 +190,12 @@ test "a closing tag that lands before its opener is restored, and reported" {
   expect restored.problems == [:closer_first(opener, closer)]
 }
 
+test "a link whose unquoted address ends in a slash is still paired with its closer" {
+  source = each("<a href=/docs/>docs</a>", "<a href=/>home</a>")
+  shielded = protect(source, find_marks(source, [:tags]))
+  expect shielded.restore("[ZQX2]Doku[ZQX1]").problems is [:closer_first(_, _)]
+}
+
 test "marks can be found by patterns" {
   source = "Get Acme with `make`."
   expect find_marks(source, [:between("`", "`"), :phrase("Acme")]) == [:single(acme), :single(make)]
