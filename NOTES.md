@@ -34,3 +34,5 @@
 - The `:tags` pattern pairs a closing tag with the nearest open tag of its name, in any case. A tag
   that's left without a partner is protected alone. It treats comments and the contents of a
   script as ordinary text, so protect those with `:between`.
+- A slash that touches an unquoted value is part of the value, as in HTML. So `<a href=/docs/>` and
+  `<item id=1/>` are opening tags, and `<item id=1 />` and `<item id="1"/>` close themselves.

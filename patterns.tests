@@ -50,6 +50,10 @@ test "a quoted value may hold brackets" {
   expect found_in("{link}x</a>", [:tags]) == ["{link}…</a>"]
 }
 
+test "a quote inside an unquoted value doesn't begin another" {
+  expect found_in("<a href=/find?q='tis>it's</a>", [:tags]) == ["<a href=/find?q='tis>…</a>"]
+}
+
 test "a < in prose isn't a tag" {
   expect found_in("1 < 2 > 0, <3, a<b then <i>x</i> <a x=\"> </", [:tags]) == ["<i>…</i>"]
 }

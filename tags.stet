@@ -6,6 +6,7 @@ import ./marks { Mark, Span }
 
 const blanks = ascii_set(" \t\r\n\u{c}")
 const name_ends = ascii_set(" \t\r\n\u{c}/<>")
+const unquoted_ends = ascii_set(" \t\r\n\u{c}<>")
 
 type Kind = opening | closing | self_closing
 
@@ -35,7 +36,7 @@ pub fn Reader.tag_at(edit self, start: Size) -> Tag? {
   end = try @tag_end(name_end)
   kind: Kind = if is_closing {
     :closing
-  } else if source[end - 2] == '/' {
+  } else if closes_itself(source, name_end, end) {
     :self_closing
   } else {
     :opening
@@ -77,7 +78,22 @@ fn Reader.is_stuck(self, at: Size) -> Bool {
   at >= @source.size or @source[at] == '<' or @is_dead_end.get(at) == true
 }
 
-// Moves past the byte at this offset, and past any quoted value that it introduces. A value that's
+// Whether the tag ends in a slash of its own. In <a href=/docs/>, the slash is part of the value.
+fn closes_itself(source: [u8], name_end: Size, end: Int) -> Bool {
+  slash = end - 2
+  if source[slash] != '/' { return false }
+
+  var at = name_end
+  while at < slash {
+    decreases slash - at
+
+    at = step(source, at)
+  }
+
+  at == slash
+}
+
+// Moves past the byte at this offset, and past any value that it introduces. A quoted value that's
 // never closed runs to the end of the text.
 fn step(source: [u8], at: Size) -> Size {
   require at < source.size
@@ -87,7 +103,10 @@ fn step(source: [u8], at: Size) -> Size {
   if source[at] != '=' { return at + 1 }
   start = source.skip(at + 1, blanks)
   quote = source.get(start) else return start
-  if quote is not '"' | '\'' { return start }
+  if quote is not '"' | '\'' {
+    return start + (source[start..].find_in(unquoted_ends) else return source.size)
+  }
+
   start + 2 + (source[start + 1..].find(quote) else return source.size)
 }
 

@@ -1,4 +1,4 @@
-type State = outside | after_equals | quoted(u8)
+type State = outside | after_equals | unquoted | quoted(u8)
 
 // A slow model of the search for a tag's end, which shares no code with the reader.
 fn plain_end(source: [u8], from: Int) -> Int? {
@@ -13,10 +13,10 @@ fn plain_end(source: [u8], from: Int) -> Int? {
     match byte {
       '>' => return at + 1
       '<' => return none
-      '=' => state = :after_equals
+      ' ' | '\t' | '\r' | '\n' | 12 => if state == :unquoted { state = :outside }
+      '=' if state == :outside => state = :after_equals
       '"' | '\'' if state == :after_equals => state = :quoted(byte)
-      ' ' | '\t' | '\r' | '\n' | 12 => {}
-      else => state = :outside
+      else => if state == :after_equals { state = :unquoted }
     }
   }
 
