@@ -15,6 +15,11 @@ test "a phrase is found as a whole word, in its own case" {
   expect found_in("C++17 on ASP.NET", [:phrase("C++"), :phrase(".NET")]) == ["C++", ".NET"]
 }
 
+test "a phrase isn't found in a longer word whose accents are written separately" {
+  expect find(each("Cafe\u{301}", "Cafe\u{301}s", "e\u{301}Cafe"), [:phrase("Cafe")]) == []
+  expect find("Cafe\u{301}s", [:phrase("Cafe\u{301}")]) == []
+}
+
 test "the longest match wins, whatever the order of the patterns" {
   short: Pattern = :phrase("Acme")
   long: Pattern = :phrase("Acme Cloud")
