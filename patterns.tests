@@ -20,6 +20,52 @@ test "a phrase isn't found in a longer word whose accents are written separately
   expect find("Cafe\u{301}s", [:phrase("Cafe\u{301}")]) == []
 }
 
+// Characters as a reader sees them, and whether each is a digit or a letter that has case.
+table Symbol | text: Str   | joins: Bool {
+  plain      | "e"         | true
+  accented   | "é"         | true
+  twice      | "ệ"         | true
+  cyrillic   | "Й"         | true
+  title_case | "ǅ"         | true
+  digit      | "2"         | true
+  wide_digit | "２"        | true
+  chinese    | "写"        | false
+  thai       | "ที่"         | false
+  space      | " "         | false
+  not_equal  | "≠"         | false
+  emoji      | "™\u{fe0f}" | false
+}
+
+fn spelled(symbols: [Symbol], is_decomposed: Bool) -> Text {
+  text = symbols.map(symbol => symbol.text).join("")
+  if is_decomposed { unicode.nfd(text) } else { text }
+}
+
+type Name = List<Symbol> where 1 <= it.size <= 2
+
+test "a phrase is found just where it's a whole word, however accents are written" (
+  text: [Symbol],
+  name: Name,
+  is_decomposed: Bool,
+) {
+  var expected = List<Mark>(), at = 0
+  while at <= text.size - name.size {
+    end = at + name.size
+    is_in_word =
+      [at, end].any(cut => 0 < cut < text.size and text[cut - 1].joins and text[cut].joins)
+    if text[at..end] != name or is_in_word {
+      at += 1
+      continue
+    }
+
+    start = spelled(text[..at], is_decomposed).size
+    expected.push(:single(Span { start, end: spelled(text[..end], is_decomposed).size }))
+    at = end
+  }
+
+  expect find(spelled(text, is_decomposed), [:phrase(spelled(name, is_decomposed))]) == expected
+}
+
 test "the longest match wins, whatever the order of the patterns" {
   short: Pattern = :phrase("Acme")
   long: Pattern = :phrase("Acme Cloud")
