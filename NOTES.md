@@ -29,7 +29,8 @@
 - Crossing is only checked among pairs whose tags came back once and in order, since the others are
   reported already. If pairs cross in many ways, at least one is reported, but maybe not all.
 - A phrase is part of a longer word only where a digit or a letter that has case meets another. So
-  a name is found in Chinese text, which has no spaces.
+  a name is found in Chinese text, which has no spaces. An accent that's written as a character of
+  its own counts as part of its letter.
 - A pattern with an empty text matches nothing, and nor does a delimiter that's never closed.
 - The `:tags` pattern pairs a closing tag with the nearest open tag of its name, in any case. A tag
   that's left without a partner is protected alone. It treats comments and the contents of a

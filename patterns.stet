@@ -99,15 +99,33 @@ fn try_at(source: Str, start: Size, pattern: Pattern, edit reader: Reader) -> At
   }
 }
 
+// An accent that's written as a character of its own counts as part of the one before it.
 fn is_inside_word(source: Str, at: Size) -> Bool {
   var before = source[..at], after = source[at..]
-  before.next_back() is some(left)
-    and after.next_char() is some(right)
-    and joins_word(left)
-    and joins_word(right)
+  right = after.next_char() else return false
+  var left = before.next_back() else return false
+
+  // Answering here means that a long run of accents is only searched from its end.
+  if is_accent(right) { return is_accent(left) or joins_word(left) }
+
+  while is_accent(left) {
+    decreases before.size
+
+    left = before.next_back() else return false
+  }
+
+  joins_word(left) and joins_word(right)
 }
 
 // Letters that have no case don't count. Chinese, Japanese and Thai put no spaces around a name.
 fn joins_word(char: Char) -> Bool {
-  unicode.is_upper(char) or unicode.is_lower(char) or char.is_digit()
+  unicode.is_upper(char)
+    or unicode.is_lower(char)
+    or unicode.category(char) is :titlecase_letter | :decimal_number
+}
+
+// An invisible mark, such as the one that asks for an emoji's style, doesn't change a word.
+fn is_accent(char: Char) -> Bool {
+  unicode.category(char) is :nonspacing_mark | :spacing_mark | :enclosing_mark
+    and not unicode.is_default_ignorable(char)
 }

@@ -20,6 +20,12 @@ test "a phrase isn't found in a longer word whose accents are written separately
   expect find("Cafe\u{301}s", [:phrase("Cafe\u{301}")]) == []
 }
 
+expect found_in("Acme\u{fe0f}", [:phrase("Acme")]) == ["Acme"]
+
+test "a long run of accents doesn't make the search slow" {
+  expect find("e" + "\u{301}".repeat(300_000), [:phrase("\u{301}")]) == []
+}
+
 // Characters as a reader sees them, and whether each is a digit or a letter that has case.
 table Symbol | text: Str   | joins: Bool {
   plain      | "e"         | true
