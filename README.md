@@ -68,6 +68,7 @@ Here a space is any of Unicode's white space or invisible (default ignorable) ch
 - An untouched text gives exactly the original, with no problems and no repairs.
 - Wherever a token is, it's replaced by its own span, even if its case was changed or spaces were added inside it. Nothing else is taken for a token or changed. `repaired` lists just the tokens that weren't spelled as they were sent.
 - Each missing, repeated or invented token is reported, and so is each closing tag that lands before its opener. If every token came back once and some pairs cross, a crossing is reported.
+- Each `:missing`, `:repeated`, `:closer_first` or `:crossed` that's listed really happened, to the spans that it names.
 - A token that can't be read is reported as garbled if it still begins with its bracket and its key. So is the key when it's loose in the text, with no spaces inside it.
 - There are no problems exactly if each token came back once, each pair opens before it closes, no two pairs cross, and nothing is invented or garbled. Text that doesn't have the key never draws a complaint, and that includes any stretch of your own unmarked text.
 
@@ -76,7 +77,7 @@ Neither call panics or runs forever, as long as there's enough memory.
 The proofs are in proofs/ and beside the code. They assume what Stet's standard library and its `unicode` package claim. They can't cover a service that writes a token's exact form by itself, since nothing tells that from the token.
 
 ## What's only tested
-- That when a reply has problems, each one that's listed is real, and is listed once. That includes which two pairs a crossing names.
+- That when a reply has problems, each `:invented` or `:garbled` that's listed is real, and that no problem is listed twice.
 - That a crossing is still listed when other tokens are missing or repeated.
 - That no character outside ASCII turns into a letter of the key when its case is changed.
 - Which `MarkError` you get for bad marks, its wording, and `describe`.

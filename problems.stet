@@ -19,6 +19,7 @@ pub fn audit(slots: [Slot], order: [Size]) -> List<Problem> {
   claim reports_miscounts(slots, order, result)
   claim reports_early_closers(slots, order, result)
   claim reports_crossing(slots, order, result)
+  claim every problem in result { is_real(slots, order, problem) }
 
   // Nothing harmful goes unreported, and nothing harmless is reported.
   claim result.is_empty() == is_sound(slots, order)
@@ -54,6 +55,12 @@ fn miscounts(slots: [Slot], counts: [Size]) -> List<Problem> {
   }
 
   claim result.is_empty() == every count in counts { count == 1 }
+  claim every problem in result {
+    any index, count in counts {
+      (count == 0 and problem == :missing(slots[index].span))
+        or (count > 1 and problem == :repeated(slots[index].span, count))
+    }
+  }
 
   var found = List<Problem>()
   for index, count in counts {
@@ -70,6 +77,7 @@ fn early_closers(slots: [Slot], order: [Size]) -> List<Problem> {
   proved require fits(slots, order)
 
   claim reports_early_closers(slots, order, result)
+  claim every problem in result { is_real(slots, order, problem) }
   claim if not result.is_empty() {
     any at in 0..order.size { is_late_opener(slots, order, at) }
   }
@@ -105,7 +113,7 @@ fn crossed_pairs(slots: [Slot], order: [Size], counts: [Size]) -> List<Problem> 
   proved require fits(slots, order) and is_tally(slots, order, counts)
 
   claim if has_each_once(slots, order) { result.is_empty() == nests(slots, order) }
-  claim every problem in result { problem is :crossed(_, _) }
+  claim every problem in result { problem is :crossed(_, _) and is_real(slots, order, problem) }
 
   extents = whole_pairs(slots, order, counts)
   nesting.crossings(extents).map(((a, b)) => {
@@ -201,6 +209,31 @@ pub spec fn reports_crossing(slots: [Slot], order: [Size], problems: [Problem]) 
   not has_each_once(slots, order)
     or nests(slots, order)
     or any problem in problems { problem is :crossed(_, _) }
+}
+
+// The tokens that came back do have this problem, with the very spans that it names.
+pub spec fn is_real(slots: [Slot], order: [Size], problem: Problem) -> Bool {
+  match problem {
+    :missing(span) => any index, slot in slots { slot.span == span and order.count_of(index) == 0 }
+    :repeated(span, count) => {
+      count > 1
+        and any index, slot in slots { slot.span == span and order.count_of(index) == count }
+    }
+    :closer_first(opener, closer) => any at in 0..order.size {
+      is_late_opener(slots, order, at)
+        and slots[order[at]].span == opener
+        and slots[order[at]].closer is some(index)
+        and slots[index].span == closer
+    }
+    :crossed(outer, inner) => any a in 0..order.size {
+      slots[order[a]].span == outer and any b in a + 1..order.size {
+        slots[order[b]].span == inner and any c in b + 1..order.size {
+          is_pair(slots, order, a, c) and any d in c + 1..order.size { is_pair(slots, order, b, d) }
+        }
+      }
+    }
+    :invented(_, _) | :garbled(_) => false
+  }
 }
 
 pub spec fn is_sound(slots: [Slot], order: [Size]) -> Bool {

@@ -85,6 +85,11 @@ pub fn Shielded.restore(self, reply: Str) -> Restored {
   claim @reports_strays(pieces, result.problems)
   claim result.repaired == @repairs_in(pieces)
 
+  // A span is never blamed for something that didn't happen to it.
+  claim every problem in result.problems {
+    problem is :invented(_, _) | :garbled(_) or problems.is_real(@slots, came_back, problem)
+  }
+
   // Nothing harmful goes unreported, and nothing harmless is reported.
   claim result.problems.is_empty()
     == (problems.is_sound(@slots, came_back) and not pieces.any(piece => @tokens.is_stray(piece)))
@@ -102,6 +107,7 @@ pub fn Shielded.restore(self, reply: Str) -> Restored {
     invariant text == @restored_form(done) and order == @order_in(done)
     invariant repaired == @repairs_in(done)
     invariant @reports_strays(done, strays)
+    invariant every stray in strays { stray is :invented(_, _) | :garbled(_) }
     invariant strays.is_empty() == not done.any(piece => @tokens.is_stray(piece))
     invariant if reply == @text {
       is_in_gap(@source, @slots, order.size, text.size)
@@ -144,6 +150,7 @@ inline fn Shielded.strays_in(self, piece: Str, reading: Reading, start: Size) ->
   proved require reading == @tokens.read(piece)
 
   claim reports_stray(@tokens, piece, start, result)
+  claim every stray in result { stray is :invented(_, _) | :garbled(_) }
   claim result.is_empty() == not @tokens.is_stray(piece)
   claim if @tokens.avoids(piece) { result.is_empty() }
 
