@@ -59,7 +59,7 @@ There's no limit on size. Protecting 80 MB of text with four million spans takes
 Here a space is any of Unicode's white space or invisible (default ignorable) characters. To see the claims, run `stet prove --list-claims`.
 
 `protect`, for any text and marks:
-- It refuses your marks exactly if a span is empty, is out of range, splits a character or overlaps another, or if a pair is reversed or crosses another.
+- It refuses your marks exactly if a span is empty, is out of range, splits a character or overlaps another, or if a pair is reversed or crosses another. The `MarkError` names spans that do have that fault.
 - It swaps each span that you marked for one token, changes nothing else, and pairs just the spans that you paired.
 - The tokens' key is nowhere in the original, in any case or spacing. Nor is it in the original with its spans cut out, so dropping or moving tokens can't make your text spell one.
 - No two tokens are spelled alike, and they're all the same length.
@@ -80,7 +80,7 @@ The proofs are in proofs/ and beside the code. They assume what Stet's standard 
 - That when a reply has problems, each `:invented` or `:garbled` that's listed is real, and that no problem is listed twice.
 - That a crossing is still listed when other tokens are missing or repeated.
 - That no character outside ASCII turns into a letter of the key when its case is changed.
-- Which `MarkError` you get for bad marks, its wording, and `describe`.
+- The wording of a `MarkError`, and `describe`.
 - `find_marks`, including that `protect` accepts what it finds, and that it doesn't panic. Just one part is proved: remembering unfinished tags never changes where a tag ends.
 - Speed. test/large.stet runs 80 MB, and texts that are built to be slow.
 

@@ -47,6 +47,8 @@ pub fn arrange(source: Str, marks: [Mark]) -> List<Slot> fails MarkError {
     has_same_spans(result, marks) and has_same_pairs(result, marks)
   }
 
+  claim if fails error { is_fault_of(source, marks, error) }
+
   spans = sorted_spans(marks)
 
   // Once the spans are sorted, it's enough to compare each with the next.
@@ -55,6 +57,7 @@ pub fn arrange(source: Str, marks: [Mark]) -> List<Slot> fails MarkError {
 
   slots = link_pairs(spans, marks)
   proof slots_nest_as_marks_do(slots, marks)
+  proof links_are_marked(slots, marks)
   check_pairs(slots)
   slots
 }
@@ -94,6 +97,9 @@ fn link_pairs(sorted: [Span], marks: [Mark]) -> List<Slot> {
 
 fn check_spans(source: Str, sorted: [Span]) fails MarkError {
   claim succeeds == (all_fit(source, sorted) and are_in_a_row(sorted))
+  claim if sorted.sorted((a, b) => a.start < b.start) and fails error {
+    is_span_fault(source, sorted, error)
+  }
 
   for index, span in sorted {
     if span.start < 0 or span.end > source.size or span.start > span.end {
@@ -109,6 +115,7 @@ fn check_spans(source: Str, sorted: [Span]) fails MarkError {
 // Pairs that are wrong from the start would be reported as damage, even if nothing touched them.
 fn check_pairs(slots: [Slot]) fails MarkError {
   claim succeeds == are_nested(slots)
+  claim if fails error { is_link_fault(slots, error) }
 
   var extents = List<Extent>()
   for index, slot in slots {
@@ -161,6 +168,50 @@ pub fn unmarked(source: Str, slots: [Slot]) -> Text {
 // The marks that have to be accepted.
 pub spec fn are_good(source: [u8], marks: [Mark]) -> Bool {
   all_fit(source, spans_of(marks)) and none_overlap(spans_of(marks)) and pairs_nest(marks)
+}
+
+// The marks do have this fault, in the very spans that it names.
+pub spec fn is_fault_of(source: [u8], marks: [Mark], error: MarkError) -> Bool {
+  match error {
+    :closer_first(opener, closer) =>
+      marks.has(:pair(opener, closer)) and closer.start < opener.start
+    :crossed(outer, inner) => any first in marks {
+      first is :pair(a, a_end) and a == outer and any second in marks {
+        second is :pair(b, b_end) and b == inner and a.start < b.start < a_end.start < b_end.start
+      }
+    }
+    else => is_span_fault(source, spans_of(marks), error)
+  }
+}
+
+spec fn is_span_fault(source: [u8], spans: [Span], error: MarkError) -> Bool {
+  match error {
+    :empty(span) => spans.has(span) and span.start == span.end
+    :out_of_range(span) => spans.has(span) and not (0 <= span.start <= span.end <= source.size)
+    :splits_character(span) => {
+      spans.has(span) and not (source.is_boundary(span.start) and source.is_boundary(span.end))
+    }
+    :overlap(a, b) => {
+      spans.has(a)
+        and spans.count_of(b) > (if a == b { 1 } else { 0 })
+        and a.start <= b.start < a.end
+    }
+    :closer_first(_, _) | :crossed(_, _) => false
+  }
+}
+
+spec fn is_link_fault(slots: [Slot], error: MarkError) -> Bool {
+  match error {
+    :closer_first(opener, closer) => any index, slot in slots {
+      slot.span == opener and slot.closer is some(end) and end < index and slots[end].span == closer
+    }
+    :crossed(outer, inner) => any b in 0..slots.size {
+      slots[b].span == inner and slots[b].closer is some(b_end) and any a in 0..b {
+        slots[a].span == outer and slots[a].closer is some(a_end) and b < a_end < b_end
+      }
+    }
+    else => false
+  }
 }
 
 spec fn all_fit(source: [u8], spans: [Span]) -> Bool {

@@ -42,6 +42,7 @@ pub fn protect(source: Str, marked: [Mark]) -> Shielded fails MarkError {
   claim never panics
   claim terminates
   claim succeeds == marks.are_good(source, marked)
+  claim if fails error { marks.is_fault_of(source, marked, error) }
   claim if succeeds { result.source == source }
 
   // It hides and pairs just what was marked.

@@ -50,7 +50,13 @@ proof fn nested_marks_mean_nested_slots(slots: [Slot], marks: [Mark]) {
 
   claim are_nested(slots)
 
-  prove every slot in slots {
+  links_are_marked(slots, marks)
+}
+
+proof fn links_are_marked(slots: [Slot], marks: [Mark]) {
+  require has_same_pairs(slots, marks)
+
+  claim every slot in slots {
     if slot.closer is some(closer) { marks.has(:pair(slot.span, slots[closer].span)) }
   }
 }
