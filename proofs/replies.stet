@@ -146,7 +146,6 @@ proof fn parts_are_read(shielded: Shielded, parts: [Part], tail: [u8]) {
   prose_is_kept(shielded, tail)
   if parts.last() is some(last) {
     earlier = parts[..parts.size - 1]
-    prove joined(parts) + tail == joined(earlier) + last.prose + last.token + tail
     parts_are_read(shielded, earlier, last.prose)
     splits_at_token(shielded, joined(earlier) + last.prose, last.token, tail, last.index)
   }
