@@ -31,14 +31,16 @@ demo/main.stet also shows a reply that went wrong. Build it with `stet build dem
 |-|-|
 | `:phrase("Acme")` | That exact text, unless it's part of a longer word |
 | `:between("<!--", "-->")` | From one delimiter through the next of the other |
-| `:tags` | HTML or XML tags. An opening tag and its closing tag make a pair, and the text between them is still sent |
+| `:tags` | HTML or XML tags whose names begin with an ASCII letter. An opening tag and its closing tag make a pair, and the text between them is still sent |
+
+`:tags` doesn't know comments, scripts or declarations, so a tag inside a comment can take a real one's partner. If your text has those, add patterns such as `:between("<!--", "-->")` and `:between("<script", "</script>")`.
 
 If you have a parser of your own, give `protect` your own marks, in any order: `:single(span)` or `:pair(opener, closer)`. A `shield.Span { start, end }` counts bytes, and leaves out `end`. `protect` fails with a `MarkError` if a span is empty, is out of range, splits a character or overlaps another, or if the pairs don't nest.
 
 The same text and marks always get the same tokens. So if the reply comes to another process, call `protect` again there.
 
 ## Restoring
-`restore` returns the `text`, its `problems`, and the spans whose tokens were `repaired`. A token is repaired if its case was changed, or if spaces were added inside it, including line breaks and no-break or zero-width spaces. Tokens may move. Any other damage is reported, and never guessed at.
+`restore` returns the `text`, its `problems`, and the spans whose tokens were `repaired`. A token is repaired if its case was changed, or if spaces were added inside it, including line breaks and no-break or zero-width spaces. Tokens may move. A token with any other damage is never guessed at: its span is reported as missing, unless another copy came back.
 
 | Problem | What happened | What the text has |
 |-|-|-|
@@ -53,7 +55,7 @@ A span is a place in the original text, and `shielded.original(span)` is what's 
 
 If your text already has the letters ZQX, or would with its spans cut out, the tokens get a longer key. All the numbers in one text have the same width, so a token that loses a digit can't pass for another.
 
-There's no limit on size. Protecting 80 MB of text with four million spans takes about a second, and so does restoring it.
+There's no limit on size. Protecting 80 MB of text with four million spans takes about a second, and so does restoring it. Every copy of a repeated token is restored, so limit the size of a reply that you don't trust. `find_marks` slows down in step with the number of patterns that begin with the same byte: 10,000 Chinese phrases take about a second for each megabyte.
 
 ## What's proved
 Here a space is any of Unicode's white space or invisible (default ignorable) characters. To see the claims, run `stet prove --list-claims`.
@@ -70,7 +72,7 @@ Here a space is any of Unicode's white space or invisible (default ignorable) ch
 - Each missing, repeated or invented token is reported, and so is each closing tag that lands before its opener. If every token came back once and some pairs cross, a crossing is reported.
 - Each `:missing`, `:repeated`, `:closer_first` or `:crossed` that's listed really happened, to the spans that it names.
 - A token that can't be read is reported as garbled if it still begins with its bracket and its key. So is the key when it's loose in the text, with no spaces inside it.
-- There are no problems exactly if each token came back once, each pair opens before it closes, no two pairs cross, and nothing is invented or garbled. Text that doesn't have the key never draws a complaint, and that includes any stretch of your own unmarked text.
+- There are no problems exactly if each token came back once, each pair opens before it closes, no two pairs cross, and nothing is invented or garbled. Text never draws a complaint unless it spells the key once its spaces and non-ASCII characters are left out. No stretch of your own unmarked text does.
 
 Neither call panics or runs forever, as long as there's enough memory.
 
@@ -81,7 +83,7 @@ The proofs are in proofs/ and beside the code. They assume what Stet's standard 
 - That a crossing is still listed when other tokens are missing or repeated.
 - That no character outside ASCII turns into a letter of the key when its case is changed.
 - The wording of a `MarkError`, and `describe`.
-- `find_marks`, including that `protect` accepts what it finds, and that it doesn't panic. Just one part is proved: remembering unfinished tags never changes where a tag ends.
+- `find_marks`, including which tags it pairs, that `protect` accepts what it finds, and that it doesn't panic. Just one part is proved: remembering unfinished tags never changes where a tag ends.
 - Speed. test/large.stet runs 80 MB, and texts that are built to be slow.
 
 ## What's checked at run time
