@@ -72,7 +72,7 @@ Here a space is any of Unicode's white space or invisible (default ignorable) ch
 - Each missing, repeated or invented token is reported, and so is each closing tag that lands before its opener. If every token came back once and some pairs cross, a crossing is reported.
 - Each `:missing`, `:repeated`, `:closer_first` or `:crossed` that's listed really happened, to the spans that it names.
 - A token that can't be read is reported as garbled if it still begins with its bracket and its key. So is the key when it's loose in the text, with no spaces inside it.
-- There are no problems exactly if each token came back once, each pair opens before it closes, no two pairs cross, and nothing is invented or garbled. Text never draws a complaint unless it spells the key once its spaces and non-ASCII characters are left out. No stretch of your own unmarked text does.
+- There are no problems exactly if each token came back once, each pair opens before it closes, no two pairs cross, and nothing is invented or garbled. Text never draws a complaint unless its visible ASCII characters spell the key, in any case. No stretch of your own unmarked text does.
 
 Neither call panics or runs forever, as long as there's enough memory.
 
