@@ -55,7 +55,17 @@ A span is a place in the original text, and `shielded.original(span)` is what's 
 
 If your text already has the letters ZQX, or would with its spans cut out, the tokens get a longer key. All the numbers in one text have the same width, so a token that loses a digit can't pass for another.
 
-There's no limit on size. Protecting 80 MB of text with four million spans takes about a second, and so does restoring it. Every copy of a repeated token is restored, so limit the size of a reply that you don't trust. `find_marks` slows down in step with the number of patterns that begin with the same byte: 10,000 Chinese phrases take about a second for each megabyte.
+There's no limit on size. Protecting 80 MB of text with four million spans takes about a second, and so does restoring it. `find_marks` slows down in step with the number of patterns that begin with the same byte: 10,000 Chinese phrases take about a second for each megabyte.
+
+## Limits
+- **Only changed case and added spaces are repaired.** A token that lost a bracket or a digit isn't restored, even if its span is the only one that's missing.
+- **A space that's added outside a token's brackets is kept,** since the translation may need it. So `[ZQX1] bold [ZQX2]` gives `<b> bold </b>`, with no problems.
+- **The search for a token's remains can miss some, and can raise a false alarm.** An extra `Z QX9]` or `[ZX2]` stays in the text unreported, while the prose `[Z轴与Q值和X轴]` in a reply is reported as garbled.
+- **A pair with a repeated tag isn't checked for crossing.** `<a><b></a></b><a></a>` is only reported as repeated, so if you accept repeats, you may get crossed tags.
+- **A pair may leave its parent, or move into another pair.** `<ul><li></li></ul>` can come back as `<li><ul></ul></li>`, with no problems.
+- **Every copy of a repeated token is restored.** A 60 KB reply that repeats the token of a 100 KB span grows to 1 GB, so limit the size of a reply that you don't trust.
+- **A tag's name begins with an ASCII letter.** `:tags` sends `<élève>`, `<Документ>` and `<_id>` as prose. Give `protect` your own marks for those.
+- **Letters without case don't make a word.** A phrase is part of a longer word only where a digit or a letter that has case meets another. So a name is found in Chinese text, which has no spaces, but `שלומי` is also found inside `שלומית`.
 
 ## What's proved
 Here a space is any of Unicode's white space or invisible (default ignorable) characters. To see the claims, run `stet prove --list-claims`.
