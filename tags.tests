@@ -1,3 +1,5 @@
+import ./patterns
+
 type State = outside | after_equals | unquoted | quoted(u8)
 
 // A slow model of the search for a tag's end, which shares no code with the reader.
@@ -34,4 +36,69 @@ test "one reader ends every tag where a plain search does" (parts: [Fragment]) {
     expected = if source[start] == '<' { plain_end(source, start + 2) } else { none }
     expect reader.tag_at(start).map(tag => tag.span.end) == expected
   }
+}
+
+// A slow model of where a comment ends.
+fn plain_comment_end(source: [u8], start: Int) -> Int? {
+  for whole in ["<!-->", "<!--->"] {
+    if source[start..].starts_with(whole) { return start + whole.size }
+  }
+
+  if not source[start..].starts_with("<!--") { return none }
+  for at in start + 4..source.size {
+    if source[at..].starts_with("-->") { return at + 3 }
+  }
+
+  none
+}
+
+data PlainTag { name: List<u8>, is_closing: Bool, end: Int }
+
+fn plain_tag(source: [u8], start: Int) -> PlainTag? {
+  rest = try source[start..].strip_prefix("<")
+  is_closing = rest.starts_with("/")
+  from = start + if is_closing { 2 } else { 1 }
+  if source.get(from) is not some('a'..='z' | 'A'..='Z') { return none }
+  name_size = try source[from..].find_where(byte => " \t\r\n\u{c}/<>".bytes.has(byte))
+  end = try plain_end(source, from + name_size)
+  PlainTag { name: source[from..from + name_size].lower_ascii(), is_closing, end }
+}
+
+// A slow model of all that `:tags` marks.
+fn plain_marks(source: [u8]) -> List<Mark> {
+  var found = List<Mark>(), open = List<(List<u8>, Span)>(), start = 0
+  while start < source.size {
+    if plain_comment_end(source, start) is some(end) {
+      found.push(:single(Span { start, end }))
+      start = end
+    } else if plain_tag(source, start) is some(tag) {
+      span = Span { start, end: tag.end }
+      if not tag.is_closing {
+        open.push((tag.name, span))
+      } else if open.find_last_where(((name, _)) => name == tag.name) is some(depth) {
+        found.push(:pair(open[depth].1, span))
+        for (_, left_open) in open[depth + 1..] { found.push(:single(left_open)) }
+        open.truncate(depth)
+      } else {
+        found.push(:single(span))
+      }
+
+      start = span.end
+    } else {
+      start += 1
+    }
+  }
+
+  found + open.map(((_, span)) => Mark.single(span))
+}
+
+const scraps = ["<!--", "-->", "<!", "-", ">", "<b>", "</b>", "<b x=\"", "\"", "é"]
+
+type Scrap = Int where 0 <= it < scraps.size
+
+test "tangled markup gets the marks that a plain search finds" (parts: [Scrap]) {
+  source = parts.map(part => scraps[part]).join("")
+  found = patterns.find(source, [:tags])
+  expected = plain_marks(source)
+  expect found.size == expected.size and expected.all(mark => found.has(mark))
 }

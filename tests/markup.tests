@@ -13,6 +13,7 @@ table Attribute | text: Str                | is_unquoted: Bool {
   quoted        | `href="/docs/"`          | false
   quoted_tags   | `title = "<b/> it's /"`  | false
   single_quoted | `title='a="/>'`          | false
+  comment_start | `title="<!--"`           | false
   word          | "id=é"                   | true
   path          | "href=/docs/"            | true
   root          | "href = /"               | true
@@ -21,7 +22,14 @@ table Attribute | text: Str                | is_unquoted: Bool {
 
 data Start { name: Name, attributes: List<Attribute>, has_last_space: Bool }
 
-type Step = open(Start) | self_close(Start) | close | prose
+// What a comment may hold. None begins with > or ->, so no run of them ends one.
+const fillers = ["<a>", "</a>", "</h1>", "<a x=\"", "'", "<!--", "--", "é > ", "--!>", "\n"]
+
+type Filler = Int where 0 <= it < fillers.size
+
+fn filling(picks: [Filler]) -> Text { picks.map(pick => fillers[pick]).join("") }
+
+type Step = open(Start) | self_close(Start) | close | prose | comment(List<Filler>)
 
 // Returns the tag without its > or />.
 fn Start.text(self) -> Text {
@@ -49,6 +57,7 @@ test "the tags of well-formed markup are found and paired as they were written" 
         expected.push(:pair(opener, write(edit source, "</{names[name].1}>")))
       }
       :prose => source.add(`1 < 2, it's x="é/>`)
+      :comment(picks) => expected.push(:single(write(edit source, "<!--{filling(picks)}-->")))
     }
   }
 
