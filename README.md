@@ -30,10 +30,14 @@ demo/main.stet also shows a reply that went wrong. Build it with `stet build dem
 | Pattern | What it marks |
 |-|-|
 | `:phrase("Acme")` | That exact text, unless it's part of a longer word |
-| `:between("<!--", "-->")` | From one delimiter through the next of the other |
-| `:tags` | HTML or XML tags whose names begin with an ASCII letter. An opening tag and its closing tag make a pair, and the text between them is still sent |
+| `:between("{{", "}}")` | From one delimiter through the next of the other |
+| `:tags` | HTML or XML tags whose names begin with an ASCII letter. An opening tag and its closing tag make a pair, and the text between them is still sent. A comment is one single span |
 
-`:tags` doesn't know comments, scripts or declarations, so a tag inside a comment can take a real one's partner. If your text has those, add patterns such as `:between("<!--", "-->")` and `:between("<script", "</script>")`.
+A comment runs from `<!--` through the next `-->`, and as in HTML, `<!-->` and `<!--->` are whole comments. A tag inside one never pairs with anything. A comment that never closes is ordinary text.
+
+`:tags` doesn't know scripts, so a tag inside one can take a real one's partner.
+
+Declarations, such as `<!DOCTYPE html>` and `<?xml …?>`, and the markers `<![CDATA[` and `]]>` are ordinary text, and are sent. Tags between those markers are found and paired like any others. To keep such a section whole, add `:between("<![CDATA[", "]]>")`.
 
 If you have a parser of your own, give `protect` your own marks, in any order: `:single(span)` or `:pair(opener, closer)`. A `shield.Span { start, end }` counts bytes, and leaves out `end`. `protect` fails with a `MarkError` if a span is empty, is out of range, splits a character or overlaps another, or if the pairs don't nest.
 

@@ -7,7 +7,7 @@ import ./tags { Reader, Tag }
 pub type Pattern =
   | phrase(Text)         // This exact text, unless it's part of a longer word.
   | between(Text, Text)  // From one delimiter through the next of the other, such as ` and `.
-  | tags                 // HTML or XML tags. An opening tag and its closing tag make a pair.
+  | tags                 // HTML or XML tags, which are paired, and whole comments.
 
 // Searches from left to right, and takes the longest match at each place. Nothing is looked for
 // inside a match, so the marks never overlap. They're returned in the order that they start.
@@ -95,7 +95,7 @@ fn try_at(source: Str, start: Size, pattern: Pattern, edit reader: Reader) -> At
       inside_size = inside.find_bytes(close) else return :never_again
       :ends_at(start + open.size + inside_size + close.size)
     }
-    :tags => if reader.tag_at(start) is some(tag) { :ends_at(tag.span.end) } else { :not_here }
+    :tags => if reader.markup_end(start) is some(end) { :ends_at(end) } else { :not_here }
   }
 }
 

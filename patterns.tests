@@ -115,6 +115,16 @@ test "a < in prose isn't a tag" {
   expect found_in("1 < 2 > 0, <3, a<b then <i>x</i> <a x=\"> </", [:tags]) == ["<i>…</i>"]
 }
 
+test "a comment ends at the first -->, which may share its dashes" {
+  expect found_in("<!-->a--> <!--->b--> <!-- --!> <!-- --->c-->", [:tags])
+    == ["<!-->", "<!--->", "<!-- --!> <!-- --->"]
+}
+
+test "declarations and CDATA markers are ordinary text" {
+  expect found_in("<?xml version='1.0'?><!DOCTYPE html><![CDATA[<b>x</b>]]>", [:tags])
+    == ["<b>…</b>"]
+}
+
 test "tags and other patterns don't look inside each other" {
   patterns: List<Pattern> = [:tags, code, :phrase("Acme"), :between("<code>", "</code>")]
   expect found_in("`<b>` <a id=Acme>Acme</a> <code><i></code>", patterns)
@@ -129,6 +139,10 @@ test "unfinished and unmatched tags don't make the search slow" {
 test "nor do tags that start inside the quoted values of an unfinished one" {
   value = each(`x="<a " `, `x='<a ' `, `x="<a y='<a ' " `, `x="</a y='" `, `="<a="<a='<a='<a`)
   expect find("<a " + value.repeat(100_000), [:tags]) == []
+}
+
+test "nor do comments that never close" {
+  expect find(each("<!--", "<!-- -- >").repeat(100_000) + "<br>", [:tags]).size == 1
 }
 
 test "a tag is found inside the quoted value of an unfinished one" {

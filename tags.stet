@@ -1,4 +1,4 @@
-// Reads and pairs HTML and XML tags.
+// Reads HTML and XML tags and comments, and pairs the tags.
 //
 // The html package follows browsers, which read "a<b then <i>" as one tag. Here tags are mixed with
 // prose, so a < that isn't closed before the next one is just text.
@@ -12,17 +12,34 @@ type Kind = opening | closing | self_closing
 
 pub type Tag { name: Text, kind: Kind, pub readonly span: Span }
 
-// Reads the tags of one text.
+// Reads the markup of one text.
 //
-// A tag may start inside the quoted value of one that's never finished, and then run on along the
-// same path. So the offsets that led to no > are remembered, or each such tag would cost a search
-// of the rest of the text.
-pub type Reader { source: Str, is_dead_end: List<Bool> }
+// It remembers where a search has failed, or each tag or comment that never closes would cost a
+// search of the rest of the text. For tags that's every offset that led to no >, since one may
+// start inside the quoted value of another, and then run on along the same path.
+pub type Reader { source: Str, is_dead_end: List<Bool>, no_comment_end_from: Size }
   claim every at, is_dead in @is_dead_end {
     if is_dead { end_from(@source, at) is none }
   }
 
-pub fn Reader.new(source: Str) -> Reader { Reader { source, is_dead_end: [] } }
+pub fn Reader.new(source: Str) -> Reader {
+  Reader { source, is_dead_end: [], no_comment_end_from: source.size }
+}
+
+// Returns the offset just past the comment or tag that starts at this one, if there is one.
+pub fn Reader.markup_end(edit self, start: Size) -> Int? {
+  // The --> may share its dashes with the <!--, as in <!--> and <!--->.
+  if @source[start..].starts_with("<!--") { return @comment_end(start + 2) }
+  @tag_at(start).map(tag => tag.span.end)
+}
+
+// Returns the offset just past the next -->.
+fn Reader.comment_end(edit self, from: Size) -> Int? {
+  if from >= @no_comment_end_from { return none }
+  if @source[from..].find_bytes("-->") is some(offset) { return from + offset + 3 }
+  @no_comment_end_from = from
+  none
+}
 
 // Returns the tag that starts at this offset, if there is one.
 pub fn Reader.tag_at(edit self, start: Size) -> Tag? {
