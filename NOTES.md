@@ -12,10 +12,11 @@ None.
 5. I'm told of every token that's missing, repeated or invented.
 6. I'm always told if a closing tag lands before its opener, or if my pairs no longer nest.
 7. Tokens may move. If they all come back once and still nest, nothing is reported as a problem.
-8. With `:tags`, no part of a closed comment is sent out, unless an earlier match covers its start.
-9. Tags inside a protected comment never change how the tags around it pair.
-10. The time to find marks grows in step with my text, even if it's full of comments or tags that
-    never close.
+8. With `:tags`, no part of a closed comment, script or style is sent out, unless an earlier match
+   covers its start.
+9. Tags inside a protected comment, script or style never change how the tags around it pair.
+10. The time to find marks grows in step with my text, even if it's full of comments, scripts or
+    tags that never close.
 
 ## Other rules
 - Marks that overlap are refused and not merged, and so are empty ones, and pairs that don't nest in
@@ -31,8 +32,9 @@ None.
   its letter, and a phrase never ends between two accents.
 - A pattern with an empty text matches nothing, and nor does a delimiter that's never closed.
 - The `:tags` pattern pairs a closing tag with the nearest open tag of its name, in any case. A tag
-  that's left without a partner is protected alone. It treats the contents of a
-  script as ordinary text. Prose that has a tag's form, as in
+  that's left without a partner is protected alone. Prose that has a tag's form, as in
   `a<b and c>d`, is taken for one.
+- A script's or a style's closing tag has to be finished, like any other tag. So `</script x="y">`
+  ends a script, and a `</script` that meets another `<` before its `>` doesn't.
 - A slash that touches an unquoted value is part of the value, as in HTML. So `<a href=/docs/>` and
   `<item id=1/>` are opening tags, and `<item id=1 />` and `<item id="1"/>` close themselves.

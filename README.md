@@ -31,11 +31,13 @@ demo/main.stet also shows a reply that went wrong. Build it with `stet build dem
 |-|-|
 | `:phrase("Acme")` | That exact text, unless it's part of a longer word |
 | `:between("{{", "}}")` | From one delimiter through the next of the other |
-| `:tags` | HTML or XML tags whose names begin with an ASCII letter. An opening tag and its closing tag make a pair, and the text between them is still sent. A comment is one single span |
+| `:tags` | HTML or XML tags whose names begin with an ASCII letter. An opening tag and its closing tag make a pair, and the text between them is still sent. A comment, a script or a style is one single span |
 
-A comment runs from `<!--` through the next `-->`, and as in HTML, `<!-->` and `<!--->` are whole comments. A tag inside one never pairs with anything. A comment that never closes is ordinary text.
-
-`:tags` doesn't know scripts, so a tag inside one can take a real one's partner.
+With `:tags`:
+- A comment runs from `<!--` through the next `-->`. As in HTML, `<!-->` and `<!--->` are whole comments.
+- A script or a style runs from an opening tag whose whole name is `script` or `style` through the first closing tag of that name, both in any case. Quotes, comments and other tags between the two mean nothing.
+- A tag inside any of those never pairs with anything.
+- A comment that never closes is ordinary text. A `script` or `style` tag that closes itself, or has no closing tag after it, is protected alone. What follows either is searched as usual, so its code is sent.
 
 Declarations, such as `<!DOCTYPE html>` and `<?xml …?>`, and the markers `<![CDATA[` and `]]>` are ordinary text, and are sent. Tags between those markers are found and paired like any others. To keep such a section whole, add `:between("<![CDATA[", "]]>")`.
 

@@ -7,7 +7,7 @@ import ./tags { Reader, Tag }
 pub type Pattern =
   | phrase(Text)         // This exact text, unless it's part of a longer word.
   | between(Text, Text)  // From one delimiter through the next of the other, such as ` and `.
-  | tags                 // HTML or XML tags, which are paired, and whole comments.
+  | tags                 // Paired HTML or XML tags, and whole comments, scripts and styles.
 
 // Searches from left to right, and takes the longest match at each place. Nothing is looked for
 // inside a match, so the marks never overlap. They're returned in the order that they start.
@@ -29,6 +29,7 @@ pub fn find(source: Str, patterns: [Pattern]) -> List<Mark> {
       continue
     }
 
+    // A match that's longer than its first tag, as a script is, never pairs with anything.
     span = Span { start, end }
     if finds_tags and reader.tag_at(start) is some(tag) and tag.span == span {
       found_tags.push(tag)

@@ -120,6 +120,23 @@ test "a comment ends at the first -->, which may share its dashes" {
     == ["<!-->", "<!--->", "<!-- --!> <!-- --->"]
 }
 
+test "a script ends at its first closing tag, even in quotes or a comment" {
+  expect found_in(`<script>"<!--</SCRIPT x='>'>-->"</script>`, [:tags])
+    == ["<script>\"<!--</SCRIPT x='>'>", "</script>"]
+  expect found_in("<script></script <b></script>", [:tags]) == ["<script></script <b></script>"]
+}
+
+test "a script that never closes doesn't keep a later style from closing" {
+  expect found_in("<b><script><style></b></style></b>", [:tags])
+    == ["<b>…</b>", "<script>", "<style></b></style>"]
+}
+
+test "a comment or a script competes with other patterns by its whole length" {
+  patterns: List<Pattern> = [:between("<", ">"), :tags, :between("<!--", "!"), :phrase("Acme")]
+  expect found_in("<script>Acme</script> <!-- > Acme --> Acme! <!--! Acme -->", patterns)
+    == ["<script>Acme</script>", "<!-- > Acme --> Acme!", "<!--! Acme -->"]
+}
+
 test "declarations and CDATA markers are ordinary text" {
   expect found_in("<?xml version='1.0'?><!DOCTYPE html><![CDATA[<b>x</b>]]>", [:tags])
     == ["<b>…</b>"]
@@ -143,6 +160,17 @@ test "nor do tags that start inside the quoted values of an unfinished one" {
 
 test "nor do comments that never close" {
   expect find(each("<!--", "<!-- -- >").repeat(100_000) + "<br>", [:tags]).size == 1
+}
+
+test "nor do scripts and styles that never close" {
+  opener = each("<script>", "<style></script ", "<script></script x='", "<script></scripts ")
+  expect find((opener + "<STYLE>").repeat(20_000), [:tags]).size == 40_000
+}
+
+test "nor do closing tags that overlap inside a script" {
+  name = each("a", "scripts")
+  inside = "</{name} \" x=\"".repeat(50_000)
+  expect find("<script>{inside}\"></script>", [:tags]).size == 1
 }
 
 test "a tag is found inside the quoted value of an unfinished one" {

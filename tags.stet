@@ -1,4 +1,4 @@
-// Reads HTML and XML tags and comments, and pairs the tags.
+// Reads HTML and XML tags, comments, scripts and styles, and pairs the tags.
 //
 // The html package follows browsers, which read "a<b then <i>" as one tag. Here tags are mixed with
 // prose, so a < that isn't closed before the next one is just text.
@@ -14,23 +14,31 @@ pub type Tag { name: Text, kind: Kind, pub readonly span: Span }
 
 // Reads the markup of one text.
 //
-// It remembers where a search has failed, or each tag or comment that never closes would cost a
-// search of the rest of the text. For tags that's every offset that led to no >, since one may
-// start inside the quoted value of another, and then run on along the same path.
-pub type Reader { source: Str, is_dead_end: List<Bool>, no_comment_end_from: Size }
+// It remembers where a search has failed, or each tag, comment or script that never closes would
+// cost a search of the rest of the text. For tags that's every offset that led to no >, since one
+// may start inside the quoted value of another, and then run on along the same path.
+pub type Reader {
+  source: Str,
+  is_dead_end: List<Bool>,
+  no_comment_end_from: Size,
+  no_closer_from: Map<Text, Size>,  // By the element's name.
+}
   claim every at, is_dead in @is_dead_end {
     if is_dead { end_from(@source, at) is none }
   }
 
 pub fn Reader.new(source: Str) -> Reader {
-  Reader { source, is_dead_end: [], no_comment_end_from: source.size }
+  Reader { source, is_dead_end: [], no_comment_end_from: source.size, no_closer_from: Map() }
 }
 
-// Returns the offset just past the comment or tag that starts at this one, if there is one.
+// Returns the offset just past the comment, script, style or tag that starts at this one, if any.
 pub fn Reader.markup_end(edit self, start: Size) -> Int? {
   // The --> may share its dashes with the <!--, as in <!--> and <!--->.
   if @source[start..].starts_with("<!--") { return @comment_end(start + 2) }
-  @tag_at(start).map(tag => tag.span.end)
+  tag = try @tag_at(start)
+  opens_code = tag.kind == :opening and tag.name is "script" | "style"
+  if opens_code and @closer_end(tag.name, tag.span.end) is some(end) { return end }
+  tag.span.end
 }
 
 // Returns the offset just past the next -->.
@@ -39,6 +47,25 @@ fn Reader.comment_end(edit self, from: Size) -> Int? {
   if @source[from..].find_bytes("-->") is some(offset) { return from + offset + 3 }
   @no_comment_end_from = from
   none
+}
+
+// Returns the offset just past the next closing tag of this name.
+fn Reader.closer_end(edit self, name: Str, from: Size) -> Int? {
+  if @no_closer_from.get(name) is some(searched) and from >= searched { return none }
+  for at in from..@source.size {
+    // Tags of other names aren't read, since they could overlap and each run a long way.
+    if begins_closer(@source, at, name) and @tag_end(at + 2 + name.size) is some(end) { return end }
+  }
+
+  @no_closer_from[name] = from
+  none
+}
+
+// Whether this offset has </ and then the whole name, in any case.
+fn begins_closer(source: [u8], at: Size, name: [u8]) -> Bool {
+  rest = source[at..].strip_prefix("</") else return false
+  after = rest.get(name.size) else return false
+  name_ends.has(after) and rest[..name.size].equals_no_case_ascii(name)
 }
 
 // Returns the tag that starts at this offset, if there is one.

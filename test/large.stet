@@ -21,6 +21,8 @@ fn main() {
   round_trip("tags in quoted values", "<a " + "x=\"<a \" ".repeat(count), 0)
   round_trip("one long unquoted value", "<a " + "x=\"<a \"".repeat(count) + "=".repeat(count), 0)
   round_trip("comments that never close", "<!-- <br> -- >".repeat(count), count)
+  round_trip("scripts that never close", "<script><style></script x='".repeat(count), 2 * count)
+  round_trip("many scripts and comments", "<script>a<b</script><!--c-->".repeat(count), 2 * count)
   round_trip("deep nesting", "<a>".repeat(count) + "</a>".repeat(count), count)
   round_trip("keys split by spans", "[Z<br>QXV1] [ZQ<br>XQ2] [zqx<br>x3]".repeat(count), 3 * count)
   round_trip("only brackets", "[]][".repeat(count), 0)
