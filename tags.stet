@@ -27,6 +27,9 @@ pub type Reader {
     if is_dead { end_from(@source, at) is none }
   }
 
+  claim every at in @no_comment_end_from..@source.size { not appears_at(@source, "-->", at) }
+  claim every name, from in @no_closer_from { has_no_closer(@source, name, from, @source.size) }
+
 pub fn Reader.new(source: Str) -> Reader {
   Reader { source, is_dead_end: [], no_comment_end_from: source.size, no_closer_from: Map() }
 }
@@ -43,6 +46,12 @@ pub fn Reader.markup_end(edit self, start: Size) -> Int? {
 
 // Returns the offset just past the next -->.
 fn Reader.comment_end(edit self, from: Size) -> Int? {
+  // Whatever is remembered, it finds the first one, if there's any.
+  claim if result is some(end) { end - 3 >= from and appears_at(@source, "-->", end - 3) }
+  claim every at in from..@source.size {
+    if appears_at(@source, "-->", at) { result is some(end) and end <= at + 3 }
+  }
+
   if from >= @no_comment_end_from { return none }
   if @source[from..].find_bytes("-->") is some(offset) { return from + offset + 3 }
   @no_comment_end_from = from
@@ -51,8 +60,18 @@ fn Reader.comment_end(edit self, from: Size) -> Int? {
 
 // Returns the offset just past the next closing tag of this name.
 fn Reader.closer_end(edit self, name: Str, from: Size) -> Int? {
+  // Whatever is remembered, it finds the first one, if there's any.
+  claim if result is none { has_no_closer(@source, name, from, @source.size) }
+  claim if result is not none {
+    any at in from..@source.size {
+      result == closer_end_at(@source, name, at) and has_no_closer(@source, name, from, at)
+    }
+  }
+
   if @no_closer_from.get(name) is some(searched) and from >= searched { return none }
   for at in from..@source.size {
+    invariant has_no_closer(@source, name, from, at)
+
     // Tags of other names aren't read, since they could overlap and each run a long way.
     if begins_closer(@source, at, name) and @tag_end(at + 2 + name.size) is some(end) { return end }
   }
@@ -188,4 +207,17 @@ spec fn end_from(source: Str, at: Int) -> Int? {
   if byte == '>' { return at + 1 }
   if byte == '<' { return none }
   end_from(source, step(source, at))
+}
+
+// The end of the closing tag of this name that starts at this offset, with nothing remembered.
+spec fn closer_end_at(source: Str, name: Str, at: Int) -> Int? {
+  if 0 <= at < source.size and begins_closer(source, at, name) {
+    end_from(source, at + 2 + name.size)
+  } else {
+    none
+  }
+}
+
+spec fn has_no_closer(source: Str, name: Str, from: Int, to: Int) -> Bool {
+  every at in from..to { closer_end_at(source, name, at) is none }
 }
