@@ -111,6 +111,24 @@ test "a quote inside an unquoted value doesn't begin another" {
   expect found_in("<a href=/find?q='tis>it's</a>", [:tags]) == ["<a href=/find?q='tis>…</a>"]
 }
 
+const html_blanks = [" ", "\t", "\r", "\n", "\u{c}"]
+
+test "each of HTML's blanks ends a name or an unquoted value, and may follow an =" {
+  blank = each(html_blanks)
+  opener = each("<a{blank}id>", "<a id=top{blank}title='>'>", "<a title={blank}'>'>")
+  expect found_in("{opener}x</a{blank}>", [:tags]) == ["{opener}…</a{blank}>"]
+
+  script = "<script{blank}>a</script{blank}>"
+  expect found_in(script, [:tags]) == [script]
+}
+
+test "no other space does" {
+  space = each("\u{b}", "\u{85}", "\u{a0}")
+  expect found_in("<a{space}id>x</a>", [:tags]) == ["<a{space}id>", "</a>"]
+  opener = each("<a id=top{space}title='>", "<a title={space}'>")
+  expect found_in("{opener}'>x</a>", [:tags]) == ["{opener}…</a>"]
+}
+
 test "a < in prose isn't a tag" {
   expect found_in("1 < 2 > 0, <3, a<b then <i>x</i> <a x=\"> </", [:tags]) == ["<i>…</i>"]
 }

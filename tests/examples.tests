@@ -50,3 +50,14 @@ test "a script or a comment can't begin inside an earlier match" {
   expect shielded(source, marks, [:tags, :between("`", "`")]).text
     == "Put [ZQX1] or [ZQX2] first, and [ZQX3] or [ZQX4] last."
 }
+
+test "a link that's wrapped in a Windows file keeps its partner" {
+  sent = shielded("<a\r\nhref=\"/\">x</a>", [:pair(span(0, 13), span(14, 18))])
+  expect sent.text == "[ZQX1]x[ZQX2]"
+  expect sent.restore("[ZQX2]x[ZQX1]").problems == [:closer_first(span(0, 13), span(14, 18))]
+}
+
+test "a line break ends an unquoted value, so the next value is read as quoted" {
+  sent = shielded("<a id=top\ntitle=\"a > b\">x</a>", [:pair(span(0, 24), span(25, 29))])
+  expect sent.text == "[ZQX1]x[ZQX2]"
+}
