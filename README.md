@@ -99,7 +99,7 @@ The proofs are in proofs/ and beside the code. They assume what Stet's standard 
 - That a crossing is still listed when other tokens are missing or repeated.
 - That no character outside ASCII turns into a letter of the key when its case is changed.
 - The wording of a `MarkError`, and `describe`.
-- `find_marks`, including which tags it pairs, that `protect` accepts what it finds, and that it doesn't panic. That goes for keeping comments, scripts and styles whole too. Just one part is proved: remembering the searches that failed never changes where a tag, comment, script or style ends.
+- `find_marks`, including which tags it pairs, that `protect` accepts what it finds, and that it doesn't panic. That goes for keeping comments, scripts and styles whole too. Just two parts are proved: there are no pairs without `:tags`, and remembering the searches that failed never changes where a tag, comment, script or style ends.
 - Speed. test/large.stet runs 80 MB, and texts that are built to be slow.
 
 ## What's checked at run time

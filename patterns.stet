@@ -12,6 +12,9 @@ pub type Pattern =
 // Searches from left to right, and takes the longest match at each place. Nothing is looked for
 // inside a match, so the marks never overlap. They're returned in the order that they start.
 pub fn find(source: Str, patterns: [Pattern]) -> List<Mark> {
+  // Only :tags makes pairs.
+  claim patterns.has(:tags) or every mark in result { mark is :single(_) }
+
   var by_first_byte = List.filled(256, List<Pattern>())
   for pattern in patterns {
     if first_byte(pattern) is some(byte) { by_first_byte[byte].push(pattern) }
@@ -21,6 +24,8 @@ pub fn find(source: Str, patterns: [Pattern]) -> List<Mark> {
   var reader = Reader(source)
   finds_tags = patterns.has(:tags)
   while start < source.size {
+    invariant every mark in found { mark is :single(_) }
+    invariant finds_tags or found_tags.is_empty()
     decreases source.size - start
 
     end = longest_match(source, start, edit by_first_byte[source[start]], edit reader)

@@ -176,6 +176,8 @@ fn step(source: [u8], at: Size) -> Size {
 // Pairs each closing tag with the nearest open one of its name. Tags that are left open between the
 // two stand alone, like <br>, so the pairs always nest.
 pub fn pair_up(tags: [Tag]) -> List<Mark> {
+  claim if tags.is_empty() { result.is_empty() }
+
   var found = List<Mark>(), open = List<Tag>(), open_counts = Map<Text, Int>()
   for tag in tags {
     if tag.kind == :opening {

@@ -61,3 +61,9 @@ test "a line break ends an unquoted value, so the next value is read as quoted" 
   sent = shielded("<a id=top\ntitle=\"a > b\">x</a>", [:pair(span(0, 24), span(25, 29))])
   expect sent.text == "[ZQX1]x[ZQX2]"
 }
+
+test "tags that another pattern finds aren't paired" {
+  sent = shielded("<b>x</b>", [:single(span(0, 3)), :single(span(4, 8))], [:between("<", ">")])
+  restored = sent.restore("[ZQX2]x[ZQX1]")
+  expect restored.text == "</b>x<b>" and restored.problems == []
+}
