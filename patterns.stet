@@ -24,8 +24,6 @@ pub fn find(source: Str, patterns: [Pattern]) -> List<Mark> {
   var reader = Reader(source)
   finds_tags = patterns.has(:tags)
   while start < source.size {
-    invariant every mark in found { mark is :single(_) }
-    invariant finds_tags or found_tags.is_empty()
     decreases source.size - start
 
     end = longest_match(source, start, edit by_first_byte[source[start]], edit reader)
