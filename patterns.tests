@@ -144,6 +144,11 @@ test "a script ends at its first closing tag, even in quotes or a comment" {
   expect found_in("<script></script <b></script>", [:tags]) == ["<script></script <b></script>"]
 }
 
+test "a slash ends a script's name, in either of its tags" {
+  expect found_in("<script/>a<script/async>b</script/>c", [:tags])
+    == ["<script/>", "<script/async>b</script/>"]
+}
+
 test "a script that never closes doesn't keep a later style from closing" {
   expect found_in("<b><script><style></b></style></b>", [:tags])
     == ["<b>…</b>", "<script>", "<style></b></style>"]
