@@ -17,6 +17,14 @@ None.
 9. Tags inside a protected comment, script or style never change how the tags around it pair.
 10. The time to find marks grows in step with my text, even if it's full of comments, scripts or
     tags that never close.
+11. Whatever the replies to my parts, the joined text has each of my spans restored exactly once,
+    and every pair opens before it closes and nests.
+12. If each part comes back untouched or not at all, I get exactly my original.
+13. One part's reply never changes whether another part is kept.
+14. Splitting, checking every part and joining take time in step with my text and the replies, even
+    with a million parts. Each copy of a repeated token costs as much as its span.
+
+For a part's reply, rules 3 to 7 are about that part's own tokens. Any other token is invented.
 
 ## Other rules
 - Marks that overlap are refused and not merged, and so are empty ones, and pairs that don't nest in
@@ -38,3 +46,11 @@ None.
   ends a script, and a `</script` that meets another `<` before its `>` doesn't.
 - A slash that touches an unquoted value is part of the value, as in HTML. So `<a href=/docs/>` and
   `<item id=1/>` are opening tags, and `<item id=1 />` and `<item id="1"/>` close themselves.
+- Blanks at the end of a text don't count when deciding whether all the rest fits in one part, since
+  no part ends with them. So `"A. b\n"` is one part at limit 4.
+- A sentence's end is after all the closers that follow its mark. If the last of them doesn't fit,
+  that sentence has no end in this part, and the closers that spill into the next don't end one
+  there either.
+- A token that's in no part is treated like another part's: in a reply, it's invented.
+- Only joining calls a reply unanswered. Checked alone, an empty or blank reply is read like any
+  other, so it has no problems if its part has no tokens.
