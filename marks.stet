@@ -163,6 +163,16 @@ pub fn unmarked(source: Str, slots: [Slot]) -> Text {
   text
 }
 
+// Returns the index of each slot's opener, or none if it doesn't close a pair.
+pub fn openers_of(slots: [Slot]) -> List<Size?> {
+  var openers = List<Size?>.filled(slots.size, none)
+  for index, slot in slots {
+    if slot.closer is some(closer) { openers[closer] = index }
+  }
+
+  openers
+}
+
 // The claims are written in terms of these definitions.
 
 // The marks that have to be accepted.

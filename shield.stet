@@ -3,7 +3,7 @@
 
 pub module
 
-part proofs/shield, proofs/replies
+part cuts, parts, proofs/shield, proofs/replies
 
 import ./marks { Slot, gap_end }
 import ./patterns

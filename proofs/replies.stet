@@ -42,27 +42,27 @@ pub proof fn invented_is_reported(
 }
 
 // Some prose, and then the token for the slot with this index.
-pub spec data Part { prose: [u8], token: [u8], index: Size }
+pub spec data Passage { prose: [u8], token: [u8], index: Size }
 
 // Tokens may be moved, dropped and repeated at will, and the prose around them may be anything that
 // doesn't have the key. The result is that prose with the spans in it, and what's reported depends
 // only on which tokens came back and in what order.
-pub proof fn rewrite_is_restored(shielded: Shielded, reply: Str, parts: [Part], tail: [u8]) {
-  spec order = parts.map(part => part.index)
+pub proof fn rewrite_is_restored(shielded: Shielded, reply: Str, passages: [Passage], tail: [u8]) {
+  spec order = passages.map(passage => passage.index)
 
-  require reply.bytes == joined(parts) + tail,
-    shielded.are_sound(parts),
+  require reply.bytes == joined(passages) + tail,
+    shielded.are_sound(passages),
     shielded.tokens.avoids(tail)
 
   claim if shielded.restore(reply) returns restored {
-    restored.text == shielded.filled_in(parts) + tail
+    restored.text == shielded.filled_in(passages) + tail
       and problems.reports_miscounts(shielded.slots, order, restored.problems)
       and problems.reports_early_closers(shielded.slots, order, restored.problems)
       and problems.reports_crossing(shielded.slots, order, restored.problems)
       and restored.problems.is_empty() == problems.is_sound(shielded.slots, order)
   }
 
-  parts_are_read(shielded, parts, tail)
+  passages_are_read(shielded, passages, tail)
 }
 
 // Any stretch of the unmarked text will do as that prose, even one that a span was cut out of.
@@ -100,15 +100,17 @@ pub proof fn early_closer_is_reported(
     > order[..opener_at].count_of(order[opener_at])
 }
 
-spec fn joined(parts: [Part]) -> [u8] { parts.flat_map(part => part.prose + part.token) }
-
-spec fn Shielded.filled_in(self, parts: [Part]) -> [u8] {
-  parts.flat_map(part => part.prose + @hidden(part.index))
+spec fn joined(passages: [Passage]) -> [u8] {
+  passages.flat_map(passage => passage.prose + passage.token)
 }
 
-spec fn Shielded.are_sound(self, parts: [Part]) -> Bool {
-  every part in parts {
-    @tokens.avoids(part.prose) and @is_whole_token(part.token, part.index)
+spec fn Shielded.filled_in(self, passages: [Passage]) -> [u8] {
+  passages.flat_map(passage => passage.prose + @hidden(passage.index))
+}
+
+spec fn Shielded.are_sound(self, passages: [Passage]) -> Bool {
+  every passage in passages {
+    @tokens.avoids(passage.prose) and @is_whole_token(passage.token, passage.index)
   }
 }
 
@@ -133,20 +135,20 @@ proof fn splits_at_token(shielded: Shielded, before: [u8], token: [u8], after: [
   tokens.token_is_a_piece(shielded.tokens, before, token, after)
 }
 
-proof fn parts_are_read(shielded: Shielded, parts: [Part], tail: [u8]) {
-  spec pieces = pieces_of(joined(parts) + tail)
+proof fn passages_are_read(shielded: Shielded, passages: [Passage], tail: [u8]) {
+  spec pieces = pieces_of(joined(passages) + tail)
 
-  require shielded.are_sound(parts), shielded.tokens.avoids(tail)
-  decreases parts.size
+  require shielded.are_sound(passages), shielded.tokens.avoids(tail)
+  decreases passages.size
 
-  claim shielded.restored_form(pieces) == shielded.filled_in(parts) + tail
-  claim shielded.order_in(pieces) == parts.map(part => part.index)
+  claim shielded.restored_form(pieces) == shielded.filled_in(passages) + tail
+  claim shielded.order_in(pieces) == passages.map(passage => passage.index)
   claim not pieces.any(piece => shielded.tokens.is_stray(piece))
 
   prose_is_kept(shielded, tail)
-  if parts.last() is some(last) {
-    earlier = parts[..parts.size - 1]
-    parts_are_read(shielded, earlier, last.prose)
+  if passages.last() is some(last) {
+    earlier = passages[..passages.size - 1]
+    passages_are_read(shielded, earlier, last.prose)
     splits_at_token(shielded, joined(earlier) + last.prose, last.token, tail, last.index)
   }
 }
