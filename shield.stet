@@ -19,7 +19,7 @@ pub type Problem = problems.Problem
 // A text whose marked spans have been swapped for tokens. Send `text` to the outside process, and
 // pass its reply to `restore`.
 pub type Shielded { pub readonly text: Text, source: Text, slots: List<Slot>, tokens: Tokens }
-  claim @tokens.count == @slots.size and @tokens.avoids(@source)
+  claim @tokens.start == 0 and @tokens.end == @slots.size and @tokens.avoids(@source)
   claim @tokens.avoids(marks.unmarked_form(@source, @slots))
   claim marks.are_apart(@slots, @source.size) and marks.are_nested(@slots)
   claim marks.are_whole(@slots, @source) and marks.closers_exist(@slots)
@@ -72,19 +72,19 @@ pub fn protect(source: Str, marked: [Mark]) -> Shielded fails MarkError {
 // Puts the spans back in place of their tokens, and reports what's wrong with those.
 pub fn Shielded.restore(self, reply: Str) -> Restored {
   spec pieces = pieces_of(reply)
-  spec came_back = @order_in(pieces)
+  spec came_back = order_in(@tokens, pieces)
 
   claim never panics
   claim terminates
 
   // Each token is replaced by its own span, and nothing else is changed.
-  claim result.text == @restored_form(pieces)
+  claim result.text == @restored_form(@tokens, pieces)
 
   claim problems.reports_miscounts(@slots, came_back, result.problems)
   claim problems.reports_early_closers(@slots, came_back, result.problems)
   claim problems.reports_crossing(@slots, came_back, result.problems)
-  claim @reports_strays(pieces, result.problems)
-  claim result.repaired == @repairs_in(pieces)
+  claim @reports_strays(@tokens, pieces, result.problems)
+  claim result.repaired == @repairs_in(@tokens, pieces)
 
   // A span is never blamed for something that didn't happen to it.
   claim every problem in result.problems {
@@ -100,39 +100,51 @@ pub fn Shielded.restore(self, reply: Str) -> Restored {
     result.text == @source and result.problems.is_empty() and result.repaired.is_empty()
   }
 
+  Swapped { text, order, strays, repaired } = take @swap_back(@tokens, reply)
+  proof if reply == @text { untouched_is_sound(self) }
+  misplaced = problems.audit(@slots, order)
+  proof strays_stay_reported(self, @tokens, pieces, misplaced, strays, [])
+  Restored { text, problems: misplaced + strays, repaired }
+}
+
+// A reply whose tokens have been swapped for their spans. `order` has the slot's index for each.
+data Swapped { text: Text, order: List<Size>, strays: List<Problem>, repaired: List<Span> }
+
+// `issued` is the tokens that were sent, which may be just some of the text's.
+fn Shielded.swap_back(self, issued: Tokens, reply: Str) -> Swapped {
+  spec pieces = pieces_of(reply)
+
+  proved require issued.end <= @slots.size
+
+  claim result.text == @restored_form(issued, pieces) and result.order == order_in(issued, pieces)
+  claim result.repaired == @repairs_in(issued, pieces)
+  claim @reports_strays(issued, pieces, result.strays)
+  claim every stray in result.strays { stray is :invented(_, _) | :garbled(_) }
+  claim result.strays.is_empty() == not pieces.any(piece => issued.is_stray(piece))
+
   var text = "", order = List<Size>(), strays = List<Problem>(), repaired = List<Span>()
   var rest = reply
   spec var done: [[u8]] = []
   while not rest.is_empty() {
     invariant done + pieces_of(rest) == pieces
-    invariant text == @restored_form(done) and order == @order_in(done)
-    invariant repaired == @repairs_in(done)
-    invariant @reports_strays(done, strays)
+    invariant text == @restored_form(issued, done) and order == order_in(issued, done)
+    invariant repaired == @repairs_in(issued, done)
+    invariant @reports_strays(issued, done, strays)
     invariant every stray in strays { stray is :invented(_, _) | :garbled(_) }
-    invariant strays.is_empty() == not done.any(piece => @tokens.is_stray(piece))
-    invariant if reply == @text {
-      is_in_gap(@source, @slots, order.size, text.size)
-        and text.bytes == @source.bytes[..text.size]
-        and rest.bytes == shielded_from(@source, @slots, @tokens, order.size, text.size)
-    }
-
-    invariant if reply == @text {
-      is_unmoved(order) and strays.is_empty() and repaired.is_empty()
-    }
+    invariant strays.is_empty() == not done.any(piece => issued.is_stray(piece))
 
     piece = rest[..piece_size(rest)]
-    proof if reply == @text { next_piece(self, order.size, text.size, piece.size) }
     rest = rest[piece.size..]
-    reading = @tokens.read(piece)
+    reading = issued.read(piece)
     if reading is :issued(index) {
-      proof one_more_piece(self, done, strays, piece, [])
+      proof one_more_piece(self, issued, done, strays, piece, [])
       span = @slots[index].span
       order.push(index)
-      if piece != @tokens.spell(index) { repaired.push(span) }
+      if piece != issued.spell(index) { repaired.push(span) }
       text.add(@original(span))
     } else {
-      found = @strays_in(piece, reading, text.size)
-      proof one_more_piece(self, done, strays, piece, found)
+      found = strays_in(issued, piece, reading, text.size)
+      proof one_more_piece(self, issued, done, strays, piece, found)
       if not found.is_empty() { strays.append(found) }
       text.add(piece)
     }
@@ -140,28 +152,25 @@ pub fn Shielded.restore(self, reply: Str) -> Restored {
     spec done = done + [piece.bytes]
   }
 
-  proof if reply == @text { unmoved_is_sound(@slots, order) }
-  misplaced = problems.audit(@slots, order)
-  proof strays_stay_reported(self, pieces, misplaced, strays, [])
-  Restored { text, problems: misplaced + strays, repaired }
+  Swapped { text, order, strays, repaired }
 }
 
 // Returns what's wrong with one piece, which goes at offset `start` of the restored text.
-inline fn Shielded.strays_in(self, piece: Str, reading: Reading, start: Size) -> List<Problem> {
-  proved require reading == @tokens.read(piece)
+inline fn strays_in(issued: Tokens, piece: Str, reading: Reading, start: Size) -> List<Problem> {
+  proved require reading == issued.read(piece)
 
-  claim reports_stray(@tokens, piece, start, result)
+  claim reports_stray(issued, piece, start, result)
   claim every stray in result { stray is :invented(_, _) | :garbled(_) }
-  claim result.is_empty() == not @tokens.is_stray(piece)
-  claim if @tokens.avoids(piece) { result.is_empty() }
+  claim result.is_empty() == not issued.is_stray(piece)
+  claim if issued.avoids(piece) { result.is_empty() }
 
   match reading {
     :issued(_) => []
     :invented => [:invented(start, piece)]
     :garbled => {
-      [Problem.garbled(start)] + @tokens.later_keys(piece).map(at => Problem.garbled(start + at))
+      [Problem.garbled(start)] + issued.later_keys(piece).map(at => Problem.garbled(start + at))
     }
-    :ordinary => @tokens.loose_keys(piece).map(at => Problem.garbled(start + at))
+    :ordinary => issued.loose_keys(piece).map(at => Problem.garbled(start + at))
   }
 }
 
@@ -185,23 +194,25 @@ fn Shielded.quote(self, span: Span) -> Text { "\"{@original(span)}\" (bytes {spa
 // The claims are written in terms of these definitions.
 
 // The slot's index for each token among the pieces, in their order.
-spec fn Shielded.order_in(self, pieces: [[u8]]) -> [Size] {
-  claim every index in result { index < @slots.size }
+spec fn order_in(issued: Tokens, pieces: [[u8]]) -> [Size] {
+  claim every index in result { issued.start <= index < issued.end }
 
-  pieces.flat_map(piece => if @tokens.index_in(piece) is some(index) { [index] } else { [] })
+  pieces.flat_map(piece => if issued.index_in(piece) is some(index) { [index] } else { [] })
 }
 
-spec fn Shielded.restored_form(self, pieces: [[u8]]) -> [u8] {
-  pieces.flat_map(piece => if @tokens.index_in(piece) is some(index) {
+spec fn Shielded.restored_form(self, issued: Tokens, pieces: [[u8]]) -> [u8] {
+  pieces.flat_map(piece => if issued.index_in(piece) is some(index) {
     @hidden(index)
   } else {
     piece
   })
 }
 
-spec fn Shielded.repairs_in(self, pieces: [[u8]]) -> [Span] {
+spec fn Shielded.repairs_in(self, issued: Tokens, pieces: [[u8]]) -> [Span] {
+  require issued.end <= @slots.size
+
   pieces.flat_map(piece => {
-    if @tokens.index_in(piece) is some(index) and piece != @tokens.spelling(index) {
+    if issued.index_in(piece) is some(index) and piece != issued.spelling(index) {
       [@slots[index].span]
     } else {
       []
@@ -209,9 +220,9 @@ spec fn Shielded.repairs_in(self, pieces: [[u8]]) -> [Span] {
   })
 }
 
-spec fn Shielded.reports_strays(self, pieces: [[u8]], found: [Problem]) -> Bool {
+spec fn Shielded.reports_strays(self, issued: Tokens, pieces: [[u8]], found: [Problem]) -> Bool {
   every at, piece in pieces {
-    reports_stray(@tokens, piece, @restored_form(pieces[..at]).size, found)
+    reports_stray(issued, piece, @restored_form(issued, pieces[..at]).size, found)
   }
 }
 

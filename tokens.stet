@@ -15,10 +15,11 @@ const digits = ascii_set("0123456789")
 const visible = ascii_set_where(byte => byte is '!'..='~')
 
 // The tokens for one text. They're numbered from `first`, which gives every number the same width.
-// So a token that loses or gains a digit never turns into another one.
-pub type Tokens { key: Text, first: Int, pub readonly count: Size }
+// So a token that loses or gains a digit never turns into another one. Those that were given out
+// have the indexes `start..end`, which is all of them unless just a part of the text was sent.
+pub type Tokens { key: Text, first: Int, pub readonly start: Size, pub readonly end: Size }
   claim 1 <= @first <= 1 << 60 and is_key(@key)
-  claim is_power_of_ten(@first) and @count <= 9 * @first
+  claim is_power_of_ten(@first) and @start <= @end <= 9 * @first
 
 pub type Reading =
   | ordinary      // It isn't a token.
@@ -28,7 +29,8 @@ pub type Reading =
 
 // Chooses `count` tokens that can't be mistaken for any part of these texts.
 pub fn Tokens.new(texts: [Str], count: Size) -> Tokens {
-  claim result.count == count and every text in texts { result.avoids(text) }
+  claim result.start == 0 and result.end == count
+  claim every text in texts { result.avoids(text) }
 
   var first = 1
   while 9 * first < count { first *= 10 }
@@ -41,7 +43,14 @@ pub fn Tokens.new(texts: [Str], count: Size) -> Tokens {
     key = unused_key(text, key)
   }
 
-  Tokens { key, first, count }
+  Tokens { key, first, start: 0, end: count }
+}
+
+// Returns just the tokens with these indexes. They read any of the others as invented.
+pub fn Tokens.only(self, start: Size, end: Size) -> Tokens {
+  require @start <= start <= end <= @end
+
+  Tokens { ..self, start, end }
 }
 
 // Adding the rarest ending leaves at most a third of the key's occurrences, so even a text that's
@@ -63,7 +72,7 @@ fn unused_key(text: Str, stem: Str) -> Text {
 }
 
 pub fn Tokens.spell(self, index: Size) -> Text {
-  require index < @count
+  require index < @end
 
   claim result == @spelling(index)
 
@@ -97,7 +106,7 @@ pub fn Tokens.read(self, piece: Str) -> Reading {
   if has_foreign_chars(piece) { return :garbled }
 
   number = numeral.parse_digits(10) else return :invented
-  if numeral[0] == '0' or number < @first or number - @first >= @count { return :invented }
+  if numeral[0] == '0' or number < @first + @start or number >= @first + @end { return :invented }
 
   proof one_decimal(numeral)
   :issued(number - @first)
@@ -217,12 +226,12 @@ pub spec fn Tokens.is_token(self, piece: [u8], index: Int) -> Bool {
 
 // Which token the piece is, if it's any.
 pub spec fn Tokens.index_in(self, piece: [u8]) -> Size? {
-  claim if result is some(index) { index < @count and @is_token(piece, index) }
-  claim every index in 0..@count {
+  claim if result is some(index) { @start <= index < @end and @is_token(piece, index) }
+  claim every index in @start..@end {
     if @is_token(piece, index) { result == index }
   }
 
-  range_list(0, @count).find_where(index => @is_token(piece, index))
+  range_list(0, @end).find_where(index => index >= @start and @is_token(piece, index))
 }
 
 pub spec fn Tokens.starts_as_token(self, piece: [u8]) -> Bool {
@@ -296,7 +305,7 @@ pub proof fn tokens_differ(tokens: Tokens, a: Size, b: Size) {
 
 // So a token that loses or gains a visible character can't pass for another.
 pub proof fn tokens_have_one_width(tokens: Tokens, a: Size, b: Size) {
-  require a < tokens.count, b < tokens.count
+  require a < tokens.end, b < tokens.end
 
   claim tokens.spelling(a).size == tokens.spelling(b).size
 

@@ -53,6 +53,12 @@ test "a number that wasn't given out is invented" {
   expect Tokens([], 20).read(piece) == :invented
 }
 
+test "some of a text's tokens read the others as invented" {
+  tokens = Tokens([], 20).only(2, 4)
+  expect tokens.read("[ZQX12]") == :issued(2) and tokens.read("[zqx 13]") == :issued(3)
+  expect tokens.read(each("[ZQX11]", "[ZQX14]")) == :invented
+}
+
 test "a token that loses or gains a digit doesn't turn into another" {
   count = each(1, 9, 10, 90, 91, 200)
   tokens = Tokens([], count)

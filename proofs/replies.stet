@@ -14,9 +14,9 @@ pub proof fn token_is_restored(
 
   claim if shielded.restore(reply) returns restored {
     restored.text
-      == shielded.restored_form(pieces_of(before))
+      == shielded.restored_form(shielded.tokens, pieces_of(before))
         + shielded.hidden(index)
-        + shielded.restored_form(pieces_of(after))
+        + shielded.restored_form(shielded.tokens, pieces_of(after))
   }
 
   splits_at_token(shielded, before, token, after, index)
@@ -85,7 +85,7 @@ pub proof fn early_closer_is_reported(
   closer_at: Int,
   opener_at: Int,
 ) {
-  spec order = shielded.order_in(pieces_of(reply))
+  spec order = order_in(shielded.tokens, pieces_of(reply))
   spec opener = shielded.slots[order[opener_at]].span
   spec closer = shielded.slots[order[closer_at]].span
 
@@ -125,12 +125,14 @@ proof fn splits_at_token(shielded: Shielded, before: [u8], token: [u8], after: [
   require shielded.is_whole_token(token, index)
 
   claim whole == pieces_of(before) + [token] + pieces_of(after)
-  claim shielded.restored_form(whole)
-    == shielded.restored_form(pieces_of(before))
+  claim shielded.restored_form(shielded.tokens, whole)
+    == shielded.restored_form(shielded.tokens, pieces_of(before))
       + shielded.hidden(index)
-      + shielded.restored_form(pieces_of(after))
-  claim shielded.order_in(whole)
-    == shielded.order_in(pieces_of(before)) + [index] + shielded.order_in(pieces_of(after))
+      + shielded.restored_form(shielded.tokens, pieces_of(after))
+  claim order_in(shielded.tokens, whole)
+    == order_in(shielded.tokens, pieces_of(before))
+      + [index]
+      + order_in(shielded.tokens, pieces_of(after))
 
   tokens.token_is_a_piece(shielded.tokens, before, token, after)
 }
@@ -141,8 +143,8 @@ proof fn passages_are_read(shielded: Shielded, passages: [Passage], tail: [u8]) 
   require shielded.are_sound(passages), shielded.tokens.avoids(tail)
   decreases passages.size
 
-  claim shielded.restored_form(pieces) == shielded.filled_in(passages) + tail
-  claim shielded.order_in(pieces) == passages.map(passage => passage.index)
+  claim shielded.restored_form(shielded.tokens, pieces) == shielded.filled_in(passages) + tail
+  claim order_in(shielded.tokens, pieces) == passages.map(passage => passage.index)
   claim not pieces.any(piece => shielded.tokens.is_stray(piece))
 
   prose_is_kept(shielded, tail)
@@ -157,8 +159,8 @@ proof fn prose_is_kept(shielded: Shielded, prose: [u8]) {
   require shielded.tokens.avoids(prose)
   decreases prose.size
 
-  claim shielded.restored_form(pieces_of(prose)) == prose
-  claim shielded.order_in(pieces_of(prose)).is_empty()
+  claim shielded.restored_form(shielded.tokens, pieces_of(prose)) == prose
+  claim order_in(shielded.tokens, pieces_of(prose)).is_empty()
   claim not pieces_of(prose).any(piece => shielded.tokens.is_stray(piece))
 
   if prose.size > 0 {

@@ -19,12 +19,10 @@ spec fn shielded_from(source: [u8], slots: [Slot], issued: Tokens, index: Int, a
 }
 
 // Each piece of an untouched text is either the next token, or unmarked text that has no key in it.
-proof fn next_piece(shielded: Shielded, index: Int, at: Int, size: Int) {
-  spec source = shielded.source.bytes
-  spec slots = shielded.slots
-  spec issued = shielded.tokens
+proof fn next_piece(source: [u8], slots: [Slot], issued: Tokens, index: Int, at: Int, size: Int) {
   spec rest = shielded_from(source, slots, issued, index, at)
 
+  require marks.are_apart(slots, source.size), issued.avoids(source)
   require is_in_gap(source, slots, index, at), tokens.is_first_piece(rest, size)
 
   claim if at == gap_end(source, slots, index) {
@@ -49,6 +47,48 @@ proof fn next_piece(shielded: Shielded, index: Int, at: Int, size: Int) {
   }
 }
 
+// The text runs from offset `at` of the original up to `end`, and has the issued tokens from
+// `index` on.
+proof fn untouched_is_read(shielded: Shielded, issued: Tokens, index: Int, at: Int, end: Int) {
+  spec source = shielded.source.bytes[..end]
+  spec slots = shielded.slots[..issued.end]
+  spec rest = shielded_from(source, slots, issued, index, at)
+  spec pieces = pieces_of(rest)
+
+  require 0 <= end <= shielded.source.size, issued.start <= index, issued.end <= shielded.slots.size
+  require marks.are_apart(slots, end), issued.avoids(source), is_in_gap(source, slots, index, at)
+  decreases end - at
+
+  claim shielded.restored_form(issued, pieces) == source[at..]
+  claim order_in(issued, pieces) == range_list(index, issued.end)
+  claim shielded.repairs_in(issued, pieces).is_empty()
+  claim not pieces.any(piece => issued.is_stray(piece))
+
+  if rest.size > 0 {
+    size = tokens.first_piece_size(rest)
+    next_piece(source, slots, issued, index, at, size)
+    if at == gap_end(source, slots, index) {
+      untouched_is_read(shielded, issued, index + 1, slots[index].span.end, end)
+    } else {
+      tokens.keyless_is_ordinary(issued, rest[..size])
+      untouched_is_read(shielded, issued, index, at + size, end)
+    }
+  }
+}
+
+proof fn untouched_is_sound(shielded: Shielded) {
+  spec issued = shielded.tokens
+  spec pieces = pieces_of(shielded.text)
+
+  claim shielded.restored_form(issued, pieces) == shielded.source
+  claim problems.is_sound(shielded.slots, order_in(issued, pieces))
+  claim shielded.repairs_in(issued, pieces).is_empty()
+  claim not pieces.any(piece => issued.is_stray(piece))
+
+  untouched_is_read(shielded, issued, 0, 0, shielded.source.size)
+  unmoved_is_sound(shielded.slots, order_in(issued, pieces))
+}
+
 spec fn is_unmoved(order: [Size]) -> Bool {
   every at, index in order { index == at }
 }
@@ -62,27 +102,28 @@ proof fn unmoved_is_sound(slots: [Slot], order: [Size]) {
 
 proof fn one_more_piece(
   shielded: Shielded,
+  issued: Tokens,
   done: [[u8]],
   earlier: [Problem],
   piece: [u8],
   found: [Problem],
 ) {
-  spec start = shielded.restored_form(done).size
+  spec start = shielded.restored_form(issued, done).size
 
-  require shielded.reports_strays(done, earlier),
-    reports_stray(shielded.tokens, piece, start, found)
+  require shielded.reports_strays(issued, done, earlier), reports_stray(issued, piece, start, found)
 
-  claim shielded.reports_strays(done + [piece], earlier + found)
+  claim shielded.reports_strays(issued, done + [piece], earlier + found)
 }
 
 proof fn strays_stay_reported(
   shielded: Shielded,
+  issued: Tokens,
   pieces: [[u8]],
   before: [Problem],
   found: [Problem],
   after: [Problem],
 ) {
-  require shielded.reports_strays(pieces, found)
+  require shielded.reports_strays(issued, pieces, found)
 
-  claim shielded.reports_strays(pieces, before + found + after)
+  claim shielded.reports_strays(issued, pieces, before + found + after)
 }

@@ -13,7 +13,7 @@ pub proof fn token_is_a_piece(tokens: Tokens, before: [u8], token: [u8], after: 
 }
 
 pub proof fn issued_has_form(tokens: Tokens, token: [u8], index: Size) {
-  require index < tokens.count, tokens.is_token(token, index)
+  require index < tokens.end, tokens.is_token(token, index)
 
   claim tokens.has_form(token)
 }
