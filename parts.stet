@@ -5,10 +5,16 @@ part of shield
 pub type Part {
   pub readonly text: Text,
   pub readonly range: Span,  // The bytes of the original that it stands for.
+  first_slot: Size,
+  end_slot: Size,
 }
 
 // A shielded text and its parts. The two stay together, so a part can't be used with another text.
-pub type Split { pub readonly shielded: Shielded, pub readonly parts: List<Part> }
+pub type Split {
+  pub readonly shielded: Shielded,
+  pub readonly parts: List<Part>,
+  openers: List<Size?>,
+}
 
 // `smallest` is the lowest limit that this text can be split at.
 pub data LimitTooSmall { limit: Int, smallest: Size }
@@ -38,12 +44,26 @@ pub fn Shielded.split(take self, limit: Int) -> Split fails LimitTooSmall {
     start = end
   }
 
-  Split { shielded: self, parts }
+  Split { shielded: self, parts, openers }
 }
 
 fn Shielded.part_between(self, start: Place, end: Place) -> Part {
   Part {
     text: @text[start.sent..end.sent],
     range: Span { start: start.original, end: end.original },
+    first_slot: start.slot,
+    end_slot: end.slot,
   }
+}
+
+// Restores the reply to `parts[index]`, as `restore` does a whole one. Another part's token counts
+// as invented. Spans are places in the whole original, and offsets count in this part's text.
+pub fn Split.check(self, index: Int, reply: Str) -> Restored {
+  require 0 <= index < @parts.size
+
+  part = @parts[index]
+  issued = @shielded.tokens.only(part.first_slot, part.end_slot)
+  Swapped { text, order, strays, repaired } = take @shielded.swap_back(issued, reply)
+  misplaced = in_context.audit(@shielded.slots, @openers, part.first_slot, part.end_slot, order)
+  Restored { text, problems: misplaced + strays, repaired }
 }

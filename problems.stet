@@ -5,11 +5,11 @@ import ./nesting { Extent }
 // A Span here is a place in the original text. An Int is a byte offset in the restored text.
 pub type Problem =
   | missing(Span)
-  | repeated(Span, Size)      // How many times it came back. Every copy is restored.
+  | repeated(Span, Size)  // How many times it came back. Every copy is restored.
   | closer_first(Span, Span)  // A pair's opener, and the closer that landed before it.
-  | crossed(Span, Span)       // The openers of two pairs that no longer nest, in their new order.
-  | invented(Int, Text)       // A token that was never given out. It's left as it came.
-  | garbled(Int)              // What remains of a token that can't be read. It's left as it came.
+  | crossed(Span, Span)  // The openers of two pairs that no longer nest, in their new order.
+  | invented(Int, Text)  // A token that wasn't sent in this text or part. It's left as it came.
+  | garbled(Int)  // What remains of a token that can't be read. It's left as it came.
 
 // `order` has the slot's index for each token that came back, in the order that they did.
 pub fn audit(slots: [Slot], order: [Size]) -> List<Problem> {

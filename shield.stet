@@ -5,6 +5,7 @@ pub module
 
 part cuts, parts, proofs/shield, proofs/replies
 
+import ./in_context
 import ./marks { Slot, gap_end }
 import ./patterns
 import ./problems

@@ -1,5 +1,7 @@
 // Examples of sending a text in parts, through the calls that a caller makes.
-import shield { LimitTooSmall, Split }
+import shield { LimitTooSmall, Restored, Span, Split }
+
+fn span(start: Int, end: Int) -> Span { Span { start, end } }
 
 fn split(source: Str, limit: Int) -> Split {
   shield.protect(source, shield.find_marks(source, [:tags])).split(limit)
@@ -61,4 +63,48 @@ test "a sentence has no end in a part unless all of its closers fit" {
   expect texts("<b><i>a b.</i></b> c d e f g h", 27)
     == ["[ZQX1][ZQX2]a", "b.[ZQX3][ZQX4] c d e f g h"]
   expect texts("<b>abcdefghi.</b> c defghijk", 16) == ["[ZQX1]abcdefghi.", "[ZQX2] c", "defghijk"]
+}
+
+test "a part's reply is restored and repaired alone, and keeps its own blanks" {
+  expect split(steps, 30).check(0, "Lancez [zqx1]sync[ZQX 2].")
+    == Restored { text: "Lancez <b>sync</b>.", problems: [], repaired: [span(5, 8), span(12, 16)] }
+  expect split(steps, 30).check(1, " [ZQX3]a[zqx4]\n")
+    == Restored { text: " <i>a</i>\n", problems: [], repaired: [span(35, 39)] }
+}
+
+test "spans are places in the whole original, and offsets count in the part's restored text" {
+  expect split(steps, 30).check(1, "[ZQX3][ZQX3] [ZQX4").problems
+    == [:repeated(span(28, 31), 2), :missing(span(35, 39)), :garbled(7)]
+}
+
+test "another part's token is invented, and left as it came" {
+  reply = "Puis [ZQX3]attendez[ZQX4]."
+  expect split(steps, 30).check(0, reply) == Restored {
+    text: reply,
+    problems: [
+      :missing(span(5, 8)),
+      :missing(span(12, 16)),
+      :invented(5, "[ZQX3]"),
+      :invented(19, "[ZQX4]"),
+    ],
+    repaired: [],
+  }
+}
+
+test "a token that's in no part is invented too, and isn't repaired" {
+  expect split(shopping, 16).check(0, "[zqx 1][ZQX2]Lait[ZQX3]")
+    == Restored { text: "[zqx 1]<li>Lait</li>", problems: [:invented(0, "[zqx 1]")], repaired: [] }
+}
+
+test "a pair that closes in a later part can be crossed" {
+  sent = split(paragraphs, 30)
+  expect sent.check(0, "[ZQX2]Sichern[ZQX1] tippen[ZQX3].").problems
+    == [:crossed(span(7, 10), span(0, 3))]
+  expect sent.check(0, "[ZQX1][ZQX2]Sichern[ZQX3] tippen.").problems == []
+  expect sent.check(1, "[ZQX4]Dann Ende.").problems == []
+}
+
+test "a blank reply is checked like any other" {
+  expect split(farewell, 15).check(0, " ") == Restored { text: " ", problems: [], repaired: [] }
+  expect split(paragraphs, 30).check(1, "").problems == [:missing(span(30, 34))]
 }
