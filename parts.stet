@@ -16,12 +16,25 @@ pub type Split {
   openers: List<Size?>,
 }
 
+pub data Joined { text: Text, fallbacks: List<Fallback> }
+
+// A part that appears in its original words. It's either unanswered, or it has problems.
+pub data Fallback { index: Size, is_unanswered: Bool, problems: List<Problem> }
+
 // `smallest` is the lowest limit that this text can be split at.
 pub data LimitTooSmall { limit: Int, smallest: Size }
 
 LimitTooSmall is Shown {
   fn text(self) -> Text {
     "the limit is {@limit}, but this text needs at least {@smallest}"
+  }
+}
+
+pub data WrongReplyCount { parts: Size, replies: Size }
+
+WrongReplyCount is Shown {
+  fn text(self) -> Text {
+    "got {@replies.with_noun("reply", "replies")} for {@parts.with_noun("part", "parts")}"
   }
 }
 
@@ -66,4 +79,32 @@ pub fn Split.check(self, index: Int, reply: Str) -> Restored {
   Swapped { text, order, strays, repaired } = take @shielded.swap_back(issued, reply)
   misplaced = in_context.audit(@shielded.slots, @openers, part.first_slot, part.end_slot, order)
   Restored { text, problems: misplaced + strays, repaired }
+}
+
+// Puts the whole text together from a reply, or none, for each part. A part falls back to its
+// original words if its reply has any problem, or is absent, empty or all blanks.
+pub fn Split.join(self, replies: [Text?]) -> Joined fails WrongReplyCount {
+  if replies.size != @parts.size {
+    fail WrongReplyCount { parts: @parts.size, replies: replies.size }
+  }
+
+  // The original is copied from `done` on, so a part that falls back only has to be passed over.
+  var text = "", done = 0, fallbacks = List<Fallback>()
+  for index, part in @parts {
+    if replies[index] is some(reply) and reply.bytes.skip(0, blanks) < reply.size {
+      restored = @check(index, reply)
+      if restored.problems.is_empty() {
+        text.add(@shielded.source[done..part.range.start])
+        text.add(restored.text)
+        done = part.range.end
+      } else {
+        fallbacks.push(Fallback { index, is_unanswered: false, problems: restored.problems })
+      }
+    } else {
+      fallbacks.push(Fallback { index, is_unanswered: true, problems: [] })
+    }
+  }
+
+  text.add(@shielded.source[done..])
+  Joined { text, fallbacks }
 }

@@ -1,10 +1,14 @@
 // Examples of sending a text in parts, through the calls that a caller makes.
-import shield { LimitTooSmall, Restored, Span, Split }
+import shield { Fallback, Joined, LimitTooSmall, Problem, Restored, Span, Split, WrongReplyCount }
 
 fn span(start: Int, end: Int) -> Span { Span { start, end } }
 
+// Also expects the untouched parts to join to the original, with nothing listed.
 fn split(source: Str, limit: Int) -> Split {
-  shield.protect(source, shield.find_marks(source, [:tags])).split(limit)
+  sent = shield.protect(source, shield.find_marks(source, [:tags])).split(limit)
+  expect sent.join(sent.parts.map(part => some(part.text)))
+    == Joined { text: source, fallbacks: [] }
+  sent
 }
 
 // Each part's text, and then its range.
@@ -107,4 +111,74 @@ test "a pair that closes in a later part can be crossed" {
 test "a blank reply is checked like any other" {
   expect split(farewell, 15).check(0, " ") == Restored { text: " ", problems: [], repaired: [] }
   expect split(paragraphs, 30).check(1, "").problems == [:missing(span(30, 34))]
+}
+
+fn damaged(index: Size, problems: [Problem]) -> Fallback {
+  Fallback { index, is_unanswered: false, problems }
+}
+
+fn unanswered(index: Size) -> Fallback { Fallback { index, is_unanswered: true, problems: [] } }
+
+const second_step = "Puis [ZQX3]attendez[ZQX4]."
+const half_done = " Run <b>sync</b> now.  Puis <i>attendez</i>.\n"
+
+test "sound replies are joined, with what lay between their parts" {
+  expect split(steps, 30).join(["Lancez [zqx1]sync[ZQX 2].", second_step])
+    == Joined { text: " Lancez <b>sync</b>.  Puis <i>attendez</i>.\n", fallbacks: [] }
+  expect split(shopping, 16).join(["[ZQX2]Lait[ZQX3]"])
+    == Joined { text: "<ul>\n<li>Lait</li>\n</ul>\n", fallbacks: [] }
+  expect split("a<br>b", 6).join(["x", "y"]) == Joined { text: "x<br>y", fallbacks: [] }
+}
+
+test "nothing is added between parts" {
+  expect split(farewell, 15).join(["Hello. ", "Bye", "all"])
+    == Joined { text: "Hello. Byeall", fallbacks: [] }
+}
+
+test "a part with a problem falls back, and the others are kept" {
+  expect split(steps, 30).join(["Lancez [ZQX1]sync.", second_step])
+    == Joined { text: half_done, fallbacks: [damaged(0, [:missing(span(12, 16))])] }
+}
+
+test "a reply that's given to the wrong part doesn't spoil the right one" {
+  sent = split(steps, 30)
+  expect sent.join([second_step, second_step])
+    == Joined { text: half_done, fallbacks: [damaged(0, sent.check(0, second_step).problems)] }
+}
+
+test "a part with no reply, or only blanks, is unanswered" {
+  expect split(steps, 30).join([none, each(" \n", "", "\t\r")])
+    == Joined { text: steps, fallbacks: [unanswered(0), unanswered(1)] }
+  expect split("a<br>b", 6).join(["", "\u{c}"])
+    == Joined { text: "a<br>\u{c}", fallbacks: [unanswered(0)] }
+}
+
+test "the wrong number of replies is refused" {
+  expect split(steps, 30).join(["a"]) fails WrongReplyCount { parts: 2, replies: 1 }
+  expect split(steps, 30).join(["a", "b", none]) fails WrongReplyCount { parts: 2, replies: 3 }
+  expect "{WrongReplyCount { parts: 2, replies: 1 }}" == "got 1 reply for 2 parts"
+}
+
+test "only the part that crosses a pair falls back" {
+  sent = split(paragraphs, 30)
+  rest: List<Text?> = ["Dann Ende.[ZQX4]", "[ZQX5]Ade.[ZQX6]"]
+  expect sent.join([some("[ZQX2]Sichern[ZQX1] tippen[ZQX3].")] + rest) == Joined {
+    text: "<p>Tap <b>Save</b>. Dann Ende.</p><p>Ade.</p>",
+    fallbacks: [damaged(0, [:crossed(span(7, 10), span(0, 3))])],
+  }
+
+  expect sent.join([some("[ZQX1][ZQX2]Sichern[ZQX3] tippen.")] + rest)
+    == Joined { text: "<p><b>Sichern</b> tippen. Dann Ende.</p><p>Ade.</p>", fallbacks: [] }
+}
+
+test "two parts that would only nest together both fall back" {
+  source = "<b><i>One. Two</i></b>"
+  crossed: List<Problem> = [:crossed(span(3, 6), span(0, 3)), :crossed(span(0, 3), span(3, 6))]
+  expect split(source, 16).join(["[ZQX2][ZQX1]Eins.", "Zwei[ZQX4][ZQX3]"])
+    == Joined { text: source, fallbacks: [damaged(0, crossed[..1]), damaged(1, crossed[1..])] }
+}
+
+test "a token that two replies spell between them isn't restored" {
+  expect split("abcdefg<br>", 6).join(["[ZQ", "X1]"])
+    == Joined { text: "[ZQX1]<br>", fallbacks: [] }
 }

@@ -1,0 +1,149 @@
+// Damages the replies to a text's parts, and looks at the joined text as its reader would. It uses
+// only what a caller can.
+import shield { Split }
+
+type Step = open | close | single | word | stop | space
+type Steps = List<Step> where it.size <= 40
+type Limit = Int where 7 <= it <= 60
+
+// It counts a part's tokens, and wraps around at their end.
+type Pick = Int where 0 <= it < 12
+
+type Fate =
+  | untouched
+  | absent
+  | blank
+  | reworded
+  | moved(Pick, Pick)
+  | reversed
+  | dropped(Pick)
+  | repeated(Pick)
+  | stolen(Pick)  // It gains the text of another part.
+
+// Every tag has a name of its own, so that the joined text shows what became of each.
+fn source_of(steps: [Step]) -> Text {
+  var source = "", open = List<Int>()
+  for at, step in steps {
+    match step {
+      :open => {
+        source.add("<t{at}>")
+        open.push(at)
+      }
+      :close => if open.pop() is some(name) { source.add("</t{name}>") }
+      :single => source.add("<t{at}/>")
+      :word => source.add("é")
+      :stop => source.add(".")
+      :space => source.add(" ")
+    }
+  }
+
+  for name in reverse open { source.add("</t{name}>") }
+
+  source
+}
+
+fn split(source: Str, limit: Int) -> Split {
+  shield.protect(source, shield.find_marks(source, [:tags])).split(limit)
+}
+
+// Returns what's between each opening byte and the next closing one.
+fn enclosed(text: Str, opening: Ascii, closing: Ascii) -> List<Text> {
+  text.split(opening).list()[1..].map(rest => "{rest.cut(closing).0}")
+}
+
+fn reply_to(sent: Split, index: Int, fate: Fate) -> Text? {
+  var tokens = enclosed(sent.parts[index].text, '[', ']').map(name => "[{name}]")
+  count = tokens.size
+  match fate {
+    :untouched => return sent.parts[index].text
+    :absent => return none
+    :blank => return " \n"
+    :reworded => {}
+    :moved(from, to) => if count > 0 {
+      token = tokens.remove(from % count)
+      tokens.insert(to % count, token)
+    }
+    :reversed => tokens.reverse()
+    :dropped(at) => if count > 0 { _ = tokens.remove(at % count) }
+    :repeated(at) => if count > 0 { tokens.push(tokens[at % count]) }
+    :stolen(other) => tokens.push(sent.parts[other % sent.parts.size].text)
+  }
+
+  "new " + tokens.join("x").lower_ascii()
+}
+
+// The fates are used over and over, until each part has one.
+fn replies_to(sent: Split, fates: [Fate]) -> List<Text?> {
+  List.filled_by(sent.parts.size, index => {
+    reply_to(sent, index, if fates.is_empty() { :untouched } else { fates[index % fates.size] })
+  })
+}
+
+fn expect_whole_markup(text: Str, source: Str) {
+  tags = enclosed(text, '<', '>')
+  expect tags.sorted() == enclosed(source, '<', '>').sorted() and not text.has('[')
+
+  var open = List<Text>()
+  for tag in tags {
+    if tag.strip_prefix("/") is some(name) {
+      expect open.pop() == name
+    } else if not tag.ends_with("/") {
+      open.push(tag)
+    }
+  }
+}
+
+test "whatever the replies, each tag is there once, and they nest" (
+  steps: Steps,
+  limit: Limit,
+  fates: [Fate],
+) {
+  source = source_of(steps)
+  sent = split(source, limit)
+  expect_whole_markup(sent.join(replies_to(sent, fates)).text, source)
+}
+
+test "tags still nest after any one move in each of two parts that share pairs" {
+  source = "<a><b><c>x</c><d>y. z</d></b><e></e></a>"
+  sent = split(source, 38)
+  expect sent.parts.size == 2
+
+  var moves = List<Fate>()
+  for code in 0..25 { moves.push(:moved(code / 5, code % 5)) }
+
+  for first in moves {
+    for second in moves {
+      expect_whole_markup(sent.join(replies_to(sent, [first, second])).text, source)
+    }
+  }
+}
+
+test "parts that are untouched or absent give the original" (
+  steps: Steps,
+  limit: Limit,
+  answered: [Bool],
+) {
+  source = source_of(steps)
+  sent = split(source, limit)
+  fates = answered.map(is_answered => if is_answered { Fate.untouched } else { :absent })
+  replies = replies_to(sent, fates)
+  joined = sent.join(replies)
+  expect joined.text == source
+  expect joined.fallbacks.size == replies.count(reply => reply is none)
+}
+
+test "a part is judged as it would be if it were the only one that came back" (
+  steps: Steps,
+  limit: Limit,
+  fates: [Fate],
+) {
+  sent = split(source_of(steps), limit)
+  replies = replies_to(sent, fates)
+  fallbacks = sent.join(replies).fallbacks
+  for index, reply in replies {
+    var alone = List<Text?>.filled(replies.size, none)
+    alone[index] = reply
+    expect sent.join(alone).fallbacks.filter(fallback => fallback.index == index)
+      == fallbacks.filter(fallback => fallback.index == index)
+  }
+}
