@@ -19,11 +19,12 @@ spec fn shielded_from(source: [u8], slots: [Slot], issued: Tokens, index: Int, a
 }
 
 // Each piece of an untouched text is either the next token, or unmarked text that has no key in it.
-proof fn next_piece(source: [u8], slots: [Slot], issued: Tokens, index: Int, at: Int, size: Int) {
+proof fn next_piece(source: [u8], slots: [Slot], issued: Tokens, index: Int, at: Int) {
   spec rest = shielded_from(source, slots, issued, index, at)
+  spec size = tokens.first_piece_size(rest)
 
   require marks.are_apart(slots, source.size), issued.avoids(source)
-  require is_in_gap(source, slots, index, at), tokens.is_first_piece(rest, size)
+  require is_in_gap(source, slots, index, at), rest.size > 0
 
   claim if at == gap_end(source, slots, index) {
     index < slots.size
@@ -66,7 +67,7 @@ proof fn untouched_is_read(shielded: Shielded, issued: Tokens, index: Int, at: I
 
   if rest.size > 0 {
     size = tokens.first_piece_size(rest)
-    next_piece(source, slots, issued, index, at, size)
+    next_piece(source, slots, issued, index, at)
     if at == gap_end(source, slots, index) {
       untouched_is_read(shielded, issued, index + 1, slots[index].span.end, end)
     } else {
