@@ -42,7 +42,10 @@ pub data Slot { span: Span, closer: Size? = none }
 pub fn arrange(source: Str, marks: [Mark]) -> List<Slot> fails MarkError {
   claim succeeds == are_good(source, marks)
   claim if succeeds { are_whole(result, source) and closers_exist(result) }
-  claim if succeeds { are_apart(result, source.size) and are_nested(result) }
+  claim if succeeds {
+    are_apart(result, source.size) and are_nested(result) and are_paired(result)
+  }
+
   claim if succeeds {
     has_same_spans(result, marks) and has_same_pairs(result, marks)
   }
@@ -58,6 +61,7 @@ pub fn arrange(source: Str, marks: [Mark]) -> List<Slot> fails MarkError {
   slots = link_pairs(spans, marks)
   proof slots_nest_as_marks_do(slots, marks)
   proof links_are_marked(slots, marks)
+  proof links_are_apart(slots, marks)
   check_pairs(slots)
   slots
 }
@@ -165,8 +169,20 @@ pub fn unmarked(source: Str, slots: [Slot]) -> Text {
 
 // Returns the index of each slot's opener, or none if it doesn't close a pair.
 pub fn openers_of(slots: [Slot]) -> List<Size?> {
+  proved require are_paired(slots)
+
+  claim are_openers(result, slots)
+
   var openers = List<Size?>.filled(slots.size, none)
   for index, slot in slots {
+    invariant openers.size == slots.size and every closer, opener in openers {
+      if opener is some(at) { at < index and slots[at].closer == closer }
+    }
+
+    invariant every done in 0..index {
+      if slots[done].closer is some(closer) { openers[closer] == done }
+    }
+
     if slot.closer is some(closer) { openers[closer] = index }
   }
 
@@ -316,6 +332,24 @@ pub spec fn are_whole(slots: [Slot], text: [u8]) -> Bool {
 pub spec fn closers_exist(slots: [Slot]) -> Bool {
   every slot in slots {
     if slot.closer is some(closer) { closer < slots.size }
+  }
+}
+
+// No slot is in two pairs, or is both ends of one.
+pub spec fn are_paired(slots: [Slot]) -> Bool {
+  every index, slot in slots {
+    if slot.closer is some(closer) {
+      closer < slots.size
+        and slots[closer].closer is none
+        and every other in 0..index { slots[other].closer != closer }
+    }
+  }
+}
+
+pub spec fn are_openers(openers: [Size?], slots: [Slot]) -> Bool {
+  openers.size == slots.size and every index, slot in slots {
+    (if openers[index] is some(opener) { opener < slots.size and slots[opener].closer == index })
+      and if slot.closer is some(closer) { closer < slots.size and openers[closer] == index }
   }
 }
 

@@ -23,7 +23,9 @@ pub type Shielded { pub readonly text: Text, source: Text, slots: List<Slot>, to
   claim @tokens.start == 0 and @tokens.end == @slots.size and @tokens.avoids(@source)
   claim @tokens.avoids(marks.unmarked_form(@source, @slots))
   claim marks.are_apart(@slots, @source.size) and marks.are_nested(@slots)
-  claim marks.are_whole(@slots, @source) and marks.closers_exist(@slots)
+  claim marks.are_whole(@slots, @source)
+    and marks.closers_exist(@slots)
+    and marks.are_paired(@slots)
   claim @text == shielded_from(@source, @slots, @tokens, 0, 0)
 
 // The text can be trusted only if there are no problems.

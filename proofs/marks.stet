@@ -1,15 +1,14 @@
 // Why the slots are the caller's marks.
 part of marks
 
-// A pair's spans are among the sorted ones, and no earlier pair has its opener.
+// A pair's spans are among the sorted ones, and no earlier pair has either of them.
 proof fn pair_is_among(sorted: [Span], marks: [Mark], at: Int) {
   require is_permutation(sorted, spans_of(marks)), is_ascending(sorted), 0 <= at < marks.size
 
   claim if marks[at] is :pair(opener, closer) {
-    sorted.has(opener)
-      and sorted.has(closer)
-      and opener != closer
-      and every mark in marks[..at] { not (mark is :pair(other, _) and other == opener) }
+    sorted.has(opener) and sorted.has(closer) and opener != closer and every mark in marks[..at] {
+      if mark is :pair(a, b) { a != opener and a != closer and b != opener and b != closer }
+    }
   }
 
   :pair(opener, closer) = marks[at] else return
@@ -17,8 +16,8 @@ proof fn pair_is_among(sorted: [Span], marks: [Mark], at: Int) {
   prove spans_of(marks) == spans_of(marks[..at]) + [opener, closer] + spans_of(marks[at + 1..])
   permutation_count_of(sorted, spans_of(marks), opener)
   permutation_count_of(sorted, spans_of(marks), closer)
-  prove sorted.count_of(opener) <= 1
-  prove not spans_of(marks[..at]).has(opener)
+  prove sorted.count_of(opener) <= 1 and sorted.count_of(closer) <= 1
+  prove not spans_of(marks[..at]).has(opener) and not spans_of(marks[..at]).has(closer)
 }
 
 proof fn sorting_keeps_spans_good(source: [u8], sorted: [Span], spans: [Span]) {
@@ -87,4 +86,23 @@ spec fn is_linked(slots: [Slot], opener: Span, closer: Span) -> Bool {
     and slots[from].span == opener
     and slots[to].span == closer
     and slots[from].closer == to
+}
+
+proof fn links_are_apart(slots: [Slot], marks: [Mark]) {
+  spec sorted = slots.map(slot => slot.span)
+
+  require has_same_spans(slots, marks), has_same_pairs(slots, marks), is_ascending(sorted)
+
+  claim are_paired(slots)
+
+  links_are_marked(slots, marks)
+  prove every at, mark in marks {
+    if mark is :pair(opener, closer) {
+      opener != closer and every earlier in 0..at {
+        if marks[earlier] is :pair(a, b) { a != closer and b != closer and b != opener }
+      }
+    }
+  } by {
+    pair_is_among(sorted, marks, at)
+  }
 }
