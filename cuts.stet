@@ -34,6 +34,8 @@ fn Shielded.smallest_limit(self) -> Size {
 // what follows it is read again. But the next stretch then passes the old limit or ends at a worse
 // kind of place, so nothing is read more than a few times.
 fn Shielded.end_of_stretch(self, openers: [Size?], start: Place, limit: Int) -> Place {
+  claim if start.slot <= @slots.size { start.slot <= result.slot <= @slots.size }
+
   var place = start, stop: Stop? = none
   var best = start, best_kind = Break.anywhere
   while place.sent < @text.size {

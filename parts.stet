@@ -15,6 +15,8 @@ pub type Split {
   pub readonly parts: List<Part>,
   openers: List<Size?>,
 }
+  claim marks.are_openers(@openers, @shielded.slots)
+  claim every part in @parts { part.first_slot <= part.end_slot <= @shielded.slots.size }
 
 pub data Joined { text: Text, fallbacks: List<Fallback> }
 
