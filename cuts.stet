@@ -24,8 +24,26 @@ table stop_of(char: Char) -> Stop? {
 
 // No limit can be lower than this, since a character or a token is never cut.
 fn Shielded.smallest_limit(self) -> Size {
+  claim every limit: Int { @can_split_at(limit) == (limit >= result) }
+
   var smallest: Size = if @slots.is_empty() { 1 } else { @tokens.spell(0).size }
-  for char in @text.chars { smallest = max(smallest, char.utf8_size()) }
+  var at = 0
+  while at < @text.size {
+    invariant at <= @text.size and @text.is_boundary(at)
+    invariant every limit: Int {
+      if @can_split_at(limit) { limit >= smallest }
+    }
+
+    invariant smallest >= 1 and (@slots.is_empty() or @tokens.spelling(0).size <= smallest)
+    invariant every done in 0..at {
+      if @text.is_boundary(done) { utf8_width(@text[done]) <= smallest }
+    }
+
+    proof char_is_whole(@text, at)
+    size = char_at(@text, at).utf8_size()
+    smallest = max(smallest, size)
+    at += size
+  }
 
   smallest
 }
@@ -34,16 +52,32 @@ fn Shielded.smallest_limit(self) -> Size {
 // what follows it is read again. But the next stretch then passes the old limit or ends at a worse
 // kind of place, so nothing is read more than a few times.
 fn Shielded.end_of_stretch(self, openers: [Size?], start: Place, limit: Int) -> Place {
-  claim if start.slot <= @slots.size { start.slot <= result.slot <= @slots.size }
+  proved require openers.size == @slots.size and @can_split_at(limit)
+  proved require @is_place(start) and start.sent < @text.size and not blanks.has(@text[start.sent])
+
+  claim @is_place(result) and is_before(start, result)
+  claim result.sent - start.sent <= limit and not blanks.has(@text[result.sent - 1])
 
   var place = start, stop: Stop? = none
   var best = start, best_kind = Break.anywhere
   while place.sent < @text.size {
+    invariant @is_place(place) and @is_place(best)
+    invariant if place == start {
+      best_kind == :anywhere
+    } else {
+      is_before(start, place)
+        and is_before(start, best)
+        and best.sent - start.sent <= limit
+        and not blanks.has(@text[best.sent - 1])
+    }
+
+    decreases @text.size - place.sent
+
     next = @step(place)
     if next.sent - start.sent > limit { break }
 
     // A stop still counts after the closers that follow it.
-    if not @is_at_closer(openers, place) { stop = stop_of(@char_at(place)) }
+    if not @is_at_closer(openers, place) { stop = stop_of(char_at(@text, place.sent)) }
     place = next
     if blanks.has(@text[place.sent - 1]) { continue }
 
@@ -71,8 +105,15 @@ fn Shielded.break_at(self, openers: [Size?], place: Place, stop: Stop?) -> Break
 
 // Whether there's anything but tokens and blanks between the two places.
 fn Shielded.has_prose(self, start: Place, end: Place) -> Bool {
+  proved require @is_place(start) and @is_place(end)
+
+  claim result or every at in start.original..end.original { not @is_prose(at) }
+
   var place = start
-  while place.sent < end.sent {
+  while place.original < end.original {
+    invariant @is_place(place) and every at in start.original..place.original { not @is_prose(at) }
+    decreases end.original - place.original
+
     if not @is_at_token(place) and not blanks.has(@text[place.sent]) { return true }
     place = @step(place)
   }
@@ -82,17 +123,37 @@ fn Shielded.has_prose(self, start: Place, end: Place) -> Bool {
 
 // Returns the place after the next token or character.
 fn Shielded.step(self, place: Place) -> Place {
+  proved require @is_place(place) and place.sent < @text.size
+
+  claim @is_place(result) and is_before(place, result)
+  claim every limit: Int {
+    if @can_split_at(limit) { result.sent - place.sent <= limit }
+  }
+
+  claim blanks.has(@text[result.sent - 1]) == blanks.has(@text[place.sent])
+  claim if @is_at_token(place) or blanks.has(@text[place.sent]) {
+    every at in place.original..result.original { not @is_prose(at) }
+  }
+
   if @is_at_token(place) {
+    proof token_comes_next(self, place)
     size = piece_size(@text.bytes[place.sent..])
     Place { sent: place.sent + size, original: @slots[place.slot].span.end, slot: place.slot + 1 }
   } else {
-    size = @char_at(place).utf8_size()
+    proof char_comes_next(self, place)
+    proof char_is_whole(@text, place.sent)
+    size = char_at(@text, place.sent).utf8_size()
     Place { sent: place.sent + size, original: place.original + size, slot: place.slot }
   }
 }
 
-fn Shielded.char_at(self, place: Place) -> Char {
-  (@text.bytes.decode_char(place.sent) else panic("a character starts at each place")).0
+fn char_at(text: Str, at: Int) -> Char {
+  proved require at < text.size and text.is_boundary(at)
+
+  claim result.utf8_size() == utf8_width(text[at])
+
+  proof char_is_whole(text, at)
+  (text.bytes.decode_char(at) else panic("a character starts at each boundary")).0
 }
 
 fn Shielded.is_at_token(self, place: Place) -> Bool {
@@ -101,4 +162,28 @@ fn Shielded.is_at_token(self, place: Place) -> Bool {
 
 fn Shielded.is_at_closer(self, openers: [Size?], place: Place) -> Bool {
   @is_at_token(place) and openers[place.slot] is not none
+}
+
+// The claims are written in terms of these definitions.
+
+// The limit is at least 1, and every token and character of the shielded text fits in it.
+spec fn Shielded.can_split_at(self, limit: Int) -> Bool {
+  limit >= 1
+    and (@slots.is_empty() or @tokens.spelling(0).size <= limit)
+    and every at in 0..@text.size {
+      if @text.is_boundary(at) { utf8_width(@text[at]) <= limit }
+    }
+}
+
+spec fn is_blank(byte: u8) -> Bool { byte is ' ' | '\t' | '\r' | '\n' }
+
+// This byte of the original is neither a blank nor in a span.
+spec fn Shielded.is_prose(self, at: Int) -> Bool {
+  @source.get(at) is some(byte)
+    and not is_blank(byte)
+    and every slot in @slots { not (slot.span.start <= at < slot.span.end) }
+}
+
+spec fn is_before(first: Place, second: Place) -> Bool {
+  first.sent < second.sent and first.original < second.original and first.slot <= second.slot
 }

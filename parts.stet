@@ -16,7 +16,7 @@ pub type Split {
   openers: List<Size?>,
 }
   claim marks.are_openers(@openers, @shielded.slots)
-  claim every part in @parts { part.first_slot <= part.end_slot <= @shielded.slots.size }
+  claim @shielded.is_split_into(@parts)
 
 pub data Joined { text: Text, fallbacks: List<Fallback> }
 
@@ -43,12 +43,34 @@ WrongReplyCount is Shown {
 // Cuts the text into parts of at most `limit` bytes, at the ends of sentences where it can. The
 // same text, marks and limit always give the same parts.
 pub fn Shielded.split(take self, limit: Int) -> Split fails LimitTooSmall {
+  claim never panics
+  claim terminates
+  claim succeeds == (old self).can_split_at(limit)
+  claim if succeeds { identical(result.shielded, old self) }
+  claim if succeeds {
+    every part in result.parts { is_sendable(part.text, limit) }
+  }
+
+  // Nothing that needs rewriting is left unsent.
+  claim if succeeds {
+    result.shielded.has_prose_in(result.parts, result.shielded.source.size)
+  }
+
   smallest = @smallest_limit()
   if limit < smallest { fail LimitTooSmall { limit, smallest } }
 
   openers = marks.openers_of(@slots)
   var parts = List<Part>(), start = Place {}
   while start.sent < @text.size {
+    invariant @is_place(start) and @is_split_into(parts) and @has_prose_in(parts, start.original)
+    invariant every part in parts {
+      is_sendable(part.text, limit)
+        and part.range.end <= start.original
+        and part.end_slot <= start.slot
+    }
+
+    decreases @text.size - start.sent
+
     if blanks.has(@text[start.sent]) {
       start = @step(start)
       continue
@@ -63,6 +85,10 @@ pub fn Shielded.split(take self, limit: Int) -> Split fails LimitTooSmall {
 }
 
 fn Shielded.part_between(self, start: Place, end: Place) -> Part {
+  proved require @is_place(start) and @is_place(end) and is_before(start, end)
+
+  claim @has_part(result)
+
   Part {
     text: @text[start.sent..end.sent],
     range: Span { start: start.original, end: end.original },
@@ -109,4 +135,42 @@ pub fn Split.join(self, replies: [Text?]) -> Joined fails WrongReplyCount {
 
   text.add(@shielded.source[done..])
   Joined { text, fallbacks }
+}
+
+// The claims are written in terms of these definitions.
+
+// The parts are in order, and don't overlap.
+spec fn Shielded.is_split_into(self, parts: [Part]) -> Bool {
+  every index, part in parts {
+    @has_part(part)
+      and if index > 0 {
+        parts[index - 1].range.end <= part.range.start
+          and parts[index - 1].end_slot <= part.first_slot
+      }
+  }
+}
+
+// The part's text is the stretch of the shielded text that stands for its range.
+spec fn Shielded.has_part(self, part: Part) -> Bool {
+  opaque
+
+  @is_between_spans(part.first_slot, part.range.start)
+    and @is_between_spans(part.end_slot, part.range.end)
+    and part.first_slot <= part.end_slot
+    and part.range.start < part.range.end
+    and part.text.bytes + shielded_from(@source, @slots, @tokens, part.end_slot, part.range.end)
+      == shielded_from(@source, @slots, @tokens, part.first_slot, part.range.start)
+}
+
+spec fn is_sendable(text: [u8], limit: Int) -> Bool {
+  1 <= text.size <= limit and not is_blank(text[0]) and not is_blank(text[text.size - 1])
+}
+
+// All the prose before offset `end` of the original is in one of the parts.
+spec fn Shielded.has_prose_in(self, parts: [Part], end: Int) -> Bool {
+  every at in 0..end {
+    if @is_prose(at) {
+      any part in parts { part.range.start <= at < part.range.end }
+    }
+  }
 }
