@@ -100,13 +100,41 @@ fn Shielded.part_between(self, start: Place, end: Place) -> Part {
 // Restores the reply to `parts[index]`, as `restore` does a whole one. Another part's token counts
 // as invented. Spans are places in the whole original, and offsets count in this part's text.
 pub fn Split.check(self, index: Int, reply: Str) -> Restored {
+  spec sent = @parts[index]
+  spec own = @shielded.tokens_of(sent)
+  spec pieces = pieces_of(reply)
+
   require 0 <= index < @parts.size
 
+  claim never panics
+  claim terminates
+
+  // Each of the part's own tokens is replaced by its span, and nothing else is changed.
+  claim result.text == @shielded.restored_form(own, pieces)
+  claim result.repaired == @shielded.repairs_in(own, pieces)
+  claim @shielded.reports_strays(own, pieces, result.problems)
+  claim result.problems.is_empty() == @shielded.passes(sent, reply)
+  claim if reply == sent.text {
+    result.text == @shielded.original(sent.range)
+      and result.problems.is_empty()
+      and result.repaired.is_empty()
+  }
+
   part = @parts[index]
-  issued = @shielded.tokens.only(part.first_slot, part.end_slot)
-  Swapped { text, order, strays, repaired } = take @shielded.swap_back(issued, reply)
+  Swapped { text, order, strays, repaired } =
+    take @shielded.swap_back(@shielded.tokens_of(part), reply)
   misplaced = in_context.audit(@shielded.slots, @openers, part.first_slot, part.end_slot, order)
+  proof untouched_part_passes(@shielded, part)
+  proof strays_stay_reported(@shielded, own, pieces, misplaced, strays, [])
   Restored { text, problems: misplaced + strays, repaired }
+}
+
+fn Shielded.tokens_of(self, part: Part) -> Tokens {
+  require part.first_slot <= part.end_slot <= @slots.size
+
+  claim never panics
+
+  @tokens.only(part.first_slot, part.end_slot)
 }
 
 // Puts the whole text together from a reply, or none, for each part. A part falls back to its
@@ -160,6 +188,19 @@ spec fn Shielded.has_part(self, part: Part) -> Bool {
     and part.range.start < part.range.end
     and part.text.bytes + shielded_from(@source, @slots, @tokens, part.end_slot, part.range.end)
       == shielded_from(@source, @slots, @tokens, part.first_slot, part.range.start)
+}
+
+// With this reply for the part, and the rest untouched, every token would be there once and every
+// pair would nest. And the reply has no other part's token, and nothing invented or garbled.
+spec fn Shielded.passes(self, part: Part, reply: [u8]) -> Bool {
+  require part.first_slot <= part.end_slot <= @slots.size
+
+  own = @tokens_of(part)
+  order = order_in(own, pieces_of(reply))
+  problems.is_sound(
+    @slots,
+    in_context.whole_order(@slots.size, part.first_slot, part.end_slot, order),
+  ) and not pieces_of(reply).any(piece => own.is_stray(piece))
 }
 
 spec fn is_sendable(text: [u8], limit: Int) -> Bool {

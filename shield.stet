@@ -3,7 +3,7 @@
 
 pub module
 
-part cuts, parts, proofs/cuts, proofs/shield, proofs/replies
+part cuts, parts, proofs/cuts, proofs/parts, proofs/shield, proofs/replies
 
 import ./in_context
 import ./marks { Slot, gap_end }

@@ -1,0 +1,54 @@
+// Why a part that comes back untouched is restored exactly.
+part of shield
+
+// A stretch of the shielded text is the shielded form of an original that ends where it does.
+proof fn stretch_is_shielded(shielded: Shielded, issued: Tokens, index: Int, at: Int, end: Int) {
+  spec source = shielded.source.bytes
+  spec slots = shielded.slots
+
+  require issued == shielded.tokens.only(issued.start, issued.end)
+  require is_in_gap(source, slots, index, at), shielded.is_between_spans(issued.end, end)
+  require index <= issued.end, at <= end
+  decreases issued.end - index
+
+  claim is_in_gap(source[..end], slots[..issued.end], index, at)
+  claim shielded_from(source, slots, shielded.tokens, index, at)
+    == shielded_from(source[..end], slots[..issued.end], issued, index, at)
+      + shielded_from(source, slots, shielded.tokens, issued.end, end)
+
+  prove every earlier in 0..issued.end { slots[earlier].span.end <= end }
+  if index < issued.end {
+    stretch_is_shielded(shielded, issued, index + 1, slots[index].span.end, end)
+  }
+}
+
+proof fn untouched_part_passes(shielded: Shielded, part: Part) {
+  spec issued = shielded.tokens_of(part)
+  spec pieces = pieces_of(part.text)
+
+  require shielded.has_part(part)
+
+  claim shielded.restored_form(issued, pieces) == shielded.original(part.range)
+  claim shielded.repairs_in(issued, pieces).is_empty() and shielded.passes(part, part.text)
+
+  stretch_is_shielded(shielded, issued, part.first_slot, part.range.start, part.range.end)
+  prove part.text.bytes == shielded_from(
+    shielded.source.bytes[..part.range.end],
+    shielded.slots[..issued.end],
+    issued,
+    part.first_slot,
+    part.range.start,
+  )
+  prove every earlier in 0..issued.end { shielded.slots[earlier].span.end <= part.range.end }
+  tokens.avoids_every_part(shielded.tokens, shielded.source, 0, part.range.end)
+  untouched_is_read(shielded, issued, part.first_slot, part.range.start, part.range.end)
+  unmoved_is_sound(
+    shielded.slots,
+    in_context.whole_order(
+      shielded.slots.size,
+      part.first_slot,
+      part.end_slot,
+      order_in(issued, pieces),
+    ),
+  )
+}
