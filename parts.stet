@@ -17,6 +17,7 @@ pub type Split {
 }
   claim marks.are_openers(@openers, @shielded.slots)
   claim @shielded.is_split_into(@parts)
+  claim every part in @parts { is_answer(part.text) }
 
 pub data Joined { text: Text, fallbacks: List<Fallback> }
 
@@ -140,6 +141,21 @@ fn Shielded.tokens_of(self, part: Part) -> Tokens {
 // Puts the whole text together from a reply, or none, for each part. A part falls back to its
 // original words if its reply has any problem, or is absent, empty or all blanks.
 pub fn Split.join(self, replies: [Text?]) -> Joined fails WrongReplyCount {
+  claim never panics
+  claim terminates
+  claim succeeds == (replies.size == @parts.size)
+  claim if succeeds { result.text == @joined_form(replies) }
+
+  // Whether a part is kept depends only on its own reply.
+  claim if succeeds {
+    result.fallbacks.map(fallback => fallback.index)
+      == in_context.indexes(0, @parts.size).filter(index => not @keeps(index, replies[index]))
+  }
+
+  claim if succeeds {
+    every fallback in result.fallbacks { @is_explained(fallback, replies) }
+  }
+
   if replies.size != @parts.size {
     fail WrongReplyCount { parts: @parts.size, replies: replies.size }
   }
@@ -147,8 +163,17 @@ pub fn Split.join(self, replies: [Text?]) -> Joined fails WrongReplyCount {
   // The original is copied from `done` on, so a part that falls back only has to be passed over.
   var text = "", done = 0, fallbacks = List<Fallback>()
   for index, part in @parts {
+    invariant done <= @range_end(index) and @shielded.source.is_boundary(done)
+    invariant text.bytes + @shielded.source.bytes[done..@range_end(index)]
+      == @joined_through(replies, index)
+    invariant fallbacks.map(fallback => fallback.index)
+      == in_context.indexes(0, index).filter(earlier => not @keeps(earlier, replies[earlier]))
+    invariant every fallback in fallbacks { @is_explained(fallback, replies) }
+
+    prove in_context.indexes(0, index + 1) == in_context.indexes(0, index) + [index]
     if replies[index] is some(reply) and reply.bytes.skip(0, blanks) < reply.size {
       restored = @check(index, reply)
+      prove @keeps(index, replies[index]) == restored.problems.is_empty()
       if restored.problems.is_empty() {
         text.add(@shielded.source[done..part.range.start])
         text.add(restored.text)
@@ -157,6 +182,7 @@ pub fn Split.join(self, replies: [Text?]) -> Joined fails WrongReplyCount {
         fallbacks.push(Fallback { index, is_unanswered: false, problems: restored.problems })
       }
     } else {
+      prove not @keeps(index, replies[index])
       fallbacks.push(Fallback { index, is_unanswered: true, problems: [] })
     }
   }
@@ -201,6 +227,54 @@ spec fn Shielded.passes(self, part: Part, reply: [u8]) -> Bool {
     @slots,
     in_context.whole_order(@slots.size, part.first_slot, part.end_slot, order),
   ) and not pieces_of(reply).any(piece => own.is_stray(piece))
+}
+
+spec fn is_answer(reply: Text?) -> Bool {
+  reply is some(text) and any byte in text.bytes { not is_blank(byte) }
+}
+
+spec fn Split.keeps(self, index: Int, reply: Text?) -> Bool {
+  opaque
+
+  require 0 <= index < @parts.size
+
+  is_answer(reply) and reply is some(text) and @shielded.passes(@parts[index], text)
+}
+
+spec fn Split.is_explained(self, fallback: Fallback, replies: [Text?]) -> Bool {
+  fallback.index < replies.size
+    and fallback.is_unanswered == not is_answer(replies[fallback.index])
+    and fallback.is_unanswered == fallback.problems.is_empty()
+}
+
+// The original, with each kept part swapped for its restored reply.
+spec fn Split.joined_form(self, replies: [Text?]) -> [u8] {
+  require replies.size == @parts.size
+
+  @joined_through(replies, @parts.size) + @shielded.source.bytes[@range_end(@parts.size)..]
+}
+
+// The same, up to the end of the first `count` parts.
+spec fn Split.joined_through(self, replies: [Text?], count: Int) -> [u8] {
+  require replies.size == @parts.size, 0 <= count <= @parts.size
+  decreases count
+
+  if count == 0 { return [] }
+  index = count - 1
+  part = @parts[index]
+  source = @shielded.source.bytes
+  @joined_through(replies, index)
+    + source[@range_end(index)..part.range.start]
+    + if @keeps(index, replies[index]) and replies[index] is some(reply) {
+      @shielded.restored_form(@shielded.tokens_of(part), pieces_of(reply))
+    } else {
+      source[part.range.start..part.range.end]
+    }
+}
+
+// Where the first `count` parts end in the original.
+spec fn Split.range_end(self, count: Int) -> Int {
+  if 0 < count <= @parts.size { @parts[count - 1].range.end } else { 0 }
 }
 
 spec fn is_sendable(text: [u8], limit: Int) -> Bool {

@@ -1,5 +1,41 @@
-// Why a part that comes back untouched is restored exactly.
+// Why parts that come back untouched are restored exactly.
 part of shield
+
+// If each part comes back untouched or not at all, the joined text is the original, and just those
+// that didn't come back are listed.
+pub proof fn untouched_parts_give_original(split: Split, replies: [Text?]) {
+  require split.are_untouched(replies)
+
+  claim if split.join(replies) returns joined {
+    joined.text == split.shielded.source
+      and joined.fallbacks.map(fallback => fallback.index)
+        == in_context.indexes(0, replies.size).filter(index => replies[index] is none)
+  }
+
+  untouched_through(split, replies, replies.size)
+  prove every index, reply in replies { split.keeps(index, reply) == (reply is not none) } by {
+    untouched_part_passes(split.shielded, split.parts[index])
+  }
+}
+
+spec fn Split.are_untouched(self, replies: [Text?]) -> Bool {
+  replies.size == @parts.size and every index, reply in replies {
+    if reply is some(text) { text == @parts[index].text }
+  }
+}
+
+proof fn untouched_through(split: Split, replies: [Text?], count: Int) {
+  require split.are_untouched(replies), 0 <= count <= replies.size
+  decreases count
+
+  claim split.joined_through(replies, count)
+    == split.shielded.source.bytes[..split.range_end(count)]
+
+  if count > 0 {
+    untouched_through(split, replies, count - 1)
+    untouched_part_passes(split.shielded, split.parts[count - 1])
+  }
+}
 
 // A stretch of the shielded text is the shielded form of an original that ends where it does.
 proof fn stretch_is_shielded(shielded: Shielded, issued: Tokens, index: Int, at: Int, end: Int) {
