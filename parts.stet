@@ -146,6 +146,9 @@ pub fn Split.join(self, replies: [Text?]) -> Joined fails WrongReplyCount {
   claim succeeds == (replies.size == @parts.size)
   claim if succeeds { result.text == @joined_form(replies) }
 
+  // Whatever the replies, that text has each span once, and its pairs open first and nest.
+  claim if succeeds { problems.is_sound(@shielded.slots, @joined_order(replies)) }
+
   // Whether a part is kept depends only on its own reply.
   claim if succeeds {
     result.fallbacks.map(fallback => fallback.index)
@@ -188,6 +191,7 @@ pub fn Split.join(self, replies: [Text?]) -> Joined fails WrongReplyCount {
   }
 
   text.add(@shielded.source[done..])
+  proof joined_is_sound(self, replies, @parts.size)
   Joined { text, fallbacks }
 }
 
@@ -270,6 +274,40 @@ spec fn Split.joined_through(self, replies: [Text?], count: Int) -> [u8] {
     } else {
       source[part.range.start..part.range.end]
     }
+}
+
+// The slot's index for each span in `joined_form`, in their order there.
+spec fn Split.joined_order(self, replies: [Text?]) -> [Size] {
+  require replies.size == @parts.size
+
+  @order_through(replies, @parts.size)
+    + in_context.indexes(@slot_end(@parts.size), @shielded.slots.size)
+}
+
+spec fn Split.order_through(self, replies: [Text?], count: Int) -> [Size] {
+  require replies.size == @parts.size, 0 <= count <= @parts.size
+  decreases count
+
+  if count == 0 { return [] }
+  index = count - 1
+  @order_through(replies, index)
+    + in_context.indexes(@slot_end(index), @parts[index].first_slot)
+    + @order_of_part(index, replies[index])
+}
+
+spec fn Split.order_of_part(self, index: Int, reply: Text?) -> [Size] {
+  require 0 <= index < @parts.size
+
+  part = @parts[index]
+  if @keeps(index, reply) and reply is some(text) {
+    order_in(@shielded.tokens_of(part), pieces_of(text))
+  } else {
+    in_context.indexes(part.first_slot, part.end_slot)
+  }
+}
+
+spec fn Split.slot_end(self, count: Int) -> Size {
+  if 0 < count <= @parts.size { @parts[count - 1].end_slot } else { 0 }
 }
 
 // Where the first `count` parts end in the original.

@@ -243,3 +243,98 @@ proof fn few_are_enough(
     few_nest_as_all_do(slots, start, end, order, involved, few_slots)
   }
 }
+
+// The text is sound with its first `middle` tokens in the order `done`, and it's sound with a later
+// part's in `order`. So it's sound with both.
+pub proof fn sound_parts_add_up(
+  slots: [Slot],
+  middle: Size,
+  done: [Size],
+  start: Size,
+  end: Size,
+  order: [Size],
+) {
+  spec before = done + indexes(middle, start)
+
+  require is_sound_part(slots, 0, middle, done),
+    is_sound_part(slots, start, end, order),
+    middle <= start
+
+  claim is_sound_part(slots, 0, end, before + order)
+
+  prove indexes(middle, slots.size) == indexes(middle, start) + indexes(start, slots.size)
+  prove whole_order(slots.size, 0, start, before) == whole_order(slots.size, 0, middle, done)
+  neighbors_add_up(slots, start, end, before, order)
+}
+
+pub spec fn is_sound_part(slots: [Slot], start: Size, end: Size, order: [Size]) -> Bool {
+  is_part(slots, start, end, order)
+    and problems.is_sound(slots, whole_order(slots.size, start, end, order))
+}
+
+proof fn neighbors_add_up(slots: [Slot], start: Size, end: Size, before: [Size], order: [Size]) {
+  spec both = before + order
+  spec first = ranks_of(slots.size, 0, start, before)
+  spec second = ranks_of(slots.size, start, end, order)
+  spec ranks = ranks_of(slots.size, 0, end, both)
+
+  require is_sound_part(slots, 0, start, before), is_sound_part(slots, start, end, order)
+
+  claim is_sound_part(slots, 0, end, both)
+
+  whole_is_ranked(slots, 0, start, before)
+  whole_is_ranked(slots, start, end, order)
+  whole_is_ranked(slots, 0, end, both)
+  prove has_own_once(0, end, both)
+  prove every index in 0..start {
+    0 <= first[index] < before.size and ranks[index] == first[index]
+  } by {
+    place_in_both(before, order, index)
+  }
+
+  prove every index in start..slots.size {
+    0 <= second[index] and ranks[index] == before.size + second[index]
+  } by {
+    if index < end { place_in_both(before, order, index) }
+  }
+
+  ranks_add_up(slots, start, before.size, first, second, ranks)
+}
+
+proof fn place_in_both(before: [Size], order: [Size], index: Size) {
+  require (before + order).count_of(index) == 1
+
+  claim if before.has(index) {
+    0 <= place_in(before, index) < before.size
+      and place_in(before + order, index) == place_in(before, index)
+  } else {
+    0 <= place_in(order, index)
+      and place_in(before + order, index) == before.size + place_in(order, index)
+  }
+}
+
+// If two pairs cross only once both sides have moved, then they both open on the first side and
+// close on the second. But neither side may swap the tokens of such pairs, since it would then
+// cross them by itself.
+proof fn ranks_add_up(
+  slots: [Slot],
+  start: Size,
+  size: Int,
+  first: [Int],
+  second: [Int],
+  ranks: [Int],
+) {
+  require marks.are_nested(slots),
+    nest_by(slots, first),
+    nest_by(slots, second),
+    ranks.size == slots.size
+  require every index, rank in ranks {
+    if index < start {
+      rank == first[index] and rank < size and second[index] == index - start
+    } else {
+      rank == size + second[index] and rank >= size and first[index] == size + index - start
+    }
+  }
+
+  claim nest_by(slots, ranks)
+}

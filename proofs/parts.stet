@@ -1,5 +1,53 @@
-// Why parts that come back untouched are restored exactly.
+// Why joined markup is always whole, and why parts that come back untouched are restored exactly.
 part of shield
+
+proof fn joined_is_sound(split: Split, replies: [Text?], count: Int) {
+  spec slots = split.shielded.slots
+
+  require replies.size == split.parts.size, 0 <= count <= replies.size
+  decreases count
+
+  claim in_context.is_sound_part(
+    slots,
+    0,
+    split.slot_end(count),
+    split.order_through(replies, count),
+  )
+
+  if count == 0 {
+    unmoved_is_sound(slots, in_context.whole_order(slots.size, 0, 0, []))
+  } else {
+    index = count - 1
+    part = split.parts[index]
+    joined_is_sound(split, replies, index)
+    part_is_sound(split, index, replies[index])
+    in_context.sound_parts_add_up(
+      slots,
+      split.slot_end(index),
+      split.order_through(replies, index),
+      part.first_slot,
+      part.end_slot,
+      split.order_of_part(index, replies[index]),
+    )
+  }
+}
+
+proof fn part_is_sound(split: Split, index: Int, reply: Text?) {
+  spec slots = split.shielded.slots
+  spec part = split.parts[index]
+  spec order = split.order_of_part(index, reply)
+
+  require 0 <= index < split.parts.size
+
+  claim in_context.is_sound_part(slots, part.first_slot, part.end_slot, order)
+
+  if not split.keeps(index, reply) {
+    unmoved_is_sound(
+      slots,
+      in_context.whole_order(slots.size, part.first_slot, part.end_slot, order),
+    )
+  }
+}
 
 // If each part comes back untouched or not at all, the joined text is the original, and just those
 // that didn't come back are listed.
