@@ -63,13 +63,53 @@ If your text already has the letters ZQX, or would with its spans cut out, the t
 
 There's no limit on size. Protecting 80 MB of text with four million spans takes about a second, and so does restoring it. `find_marks` slows down in step with the number of patterns that begin with the same byte: 10,000 Chinese phrases take about a second for each megabyte.
 
+## Sending a long text in parts
+Services limit the size of a request, and one lost token spoils a whole reply. `split` cuts a shielded text into parts, so that you only have to retry the damaged ones. Here `translate` returns the service's reply, or none.
+
+```stet
+split = shielded.split(4000)
+
+// With no replies yet, every part is listed as unanswered.
+var replies = List<Text?>.filled(split.parts.size, none)
+var joined = split.join(replies)
+for _ in 0..3 {
+  for fallback in joined.fallbacks {
+    replies[fallback.index] = translate(split.parts[fallback.index].text)
+  }
+
+  joined = split.join(replies)
+}
+
+Console.print(joined.text) // Its markup is whole, even if some parts never came back sound.
+```
+
+demo/retry.stet runs such a loop.
+
+**`shielded.split(limit)`** returns the `parts` in order. Each has the `text` to send, with the whole text's tokens, and the `range` of the original that it stands for. The limit counts bytes of that text. It fails with `LimitTooSmall` if the limit is below 1, or if one of the tokens or characters won't fit. The same text, marks and limit always give the same parts.
+
+A blank is a space, tab, carriage return or line feed, and a part neither begins nor ends with one. A part takes all the rest if that fits. Otherwise it ends at the last place that fits, of the first of these kinds that has one:
+1. A sentence's end. That's after a `.`, `!` or `?` and the closing tags that directly follow it, if a blank or a token comes next. After `。`, `！` or `？`, anything may come next.
+2. Before a run of blanks that has a line feed.
+3. Before any blank.
+4. Anywhere but inside a character or a token.
+
+A stretch that has only tokens and blanks isn't a part, and isn't sent.
+
+**`split.check(index, reply)`** restores the reply to `parts[index]` alone, and returns what `restore` does. Spans are places in the whole original, and offsets count in this part's restored text. Only the part's own tokens can be missing or repeated. Any other token is `:invented`, and is left as it came. A pair may open in one part and close in another, and a crossing is reported as it would be if every other part came back untouched. `split.shielded.describe` words the problems.
+
+**`split.join(replies)`** takes a reply, or none, for each part, and fails with `WrongReplyCount` otherwise. It returns the whole `text`, and the `fallbacks` in order. A part falls back to its original words if its reply has any problem, and is listed with its `index` and `problems`. It also falls back if its reply is none, empty or all blanks, and then `is_unanswered` is true and there are no problems. Whatever lies outside the parts is put back exactly.
+
+Splitting 80 MB into a million parts, checking each and joining them takes about two seconds.
+
 ## Limits
+- **A sentence's end is a simple guess.** A part can end in the middle of `Dr. Lee`.
+- **No space is added between parts.** If `你好。再见了朋友们` is sent in three parts, the replies `"Hello. "`, `"Bye"` and `"all"` join to `Hello. Byeall`.
 - **Only changed case and added spaces are repaired.** A token that lost a bracket or a digit isn't restored, even if its span is the only one that's missing.
 - **A space that's added outside a token's brackets is kept,** since the translation may need it. So `[ZQX1] bold [ZQX2]` gives `<b> bold </b>`, with no problems.
 - **The search for a token's remains can miss some, and can raise a false alarm.** An extra `Z QX9]` or `[ZX2]` stays in the text unreported, while the prose `[Z轴与Q值和X轴]` in a reply is reported as garbled.
 - **A pair with a repeated tag isn't checked for crossing.** `<a><b></a></b><a></a>` is only reported as repeated, so if you accept repeats, you may get crossed tags.
 - **A pair may leave its parent, or move into another pair.** `<ul><li></li></ul>` can come back as `<li><ul></ul></li>`, with no problems.
-- **Every copy of a repeated token is restored.** A 60 KB reply that repeats the token of a 100 KB span grows to 1 GB, so limit the size of a reply that you don't trust.
+- **Every copy of a repeated token is restored.** A 60 KB reply that repeats the token of a 100 KB span grows to 1 GB, even in `join`, which then discards it. So limit the size of a reply that you don't trust.
 - **A tag's name begins with an ASCII letter.** `:tags` sends `<élève>`, `<Документ>` and `<_id>` as prose. Give `protect` your own marks for those.
 - **Letters without case don't make a word.** A phrase is part of a longer word only where a digit or a letter that has case meets another. So a name is found in Chinese text, which has no spaces, but `שלומי` is also found inside `שלומית`.
 
@@ -90,7 +130,22 @@ Here a space is any of Unicode's white space or invisible (default ignorable) ch
 - A token that can't be read is reported as garbled if it still begins with its bracket and its key. So is the key when it's loose in the text, with no spaces inside it.
 - There are no problems exactly if each token came back once, each pair opens before it closes, no two pairs cross, and nothing is invented or garbled. Text never draws a complaint unless its visible ASCII characters spell the key, in any case. No stretch of your own unmarked text does.
 
-Neither call panics or runs forever, as long as there's enough memory.
+`split`, for any text, marks and limit:
+- It refuses the limit exactly if it's below 1, or if a token or a character of the shielded text won't fit.
+- Each part fits the limit, neither begins nor ends with a blank, and is the shielded form of its range. The parts are in order, and don't overlap or cut a token or a character.
+- Everything but spans and blanks is in some part.
+
+`check`, for any reply:
+- Each of the part's own tokens is replaced by its span, and nothing else is changed. Any other token is reported as invented. An untouched part gives exactly its range of the original, with no problems and no repairs.
+- There are no problems exactly if nothing is invented or garbled, and the whole text would have each token once, with its pairs opening first and nesting, if the rest came back untouched.
+
+`join`, for any replies:
+- It refuses them exactly if their number is wrong.
+- The text is the original, with each kept part swapped for its restored reply. It has each of your spans restored exactly once, and every pair opens before it closes and nests.
+- A part is kept exactly if its own reply isn't absent or blank and has no problems, so no other part's reply matters. The rest are listed in order, either as unanswered with no problems, or with at least one.
+- If each part comes back untouched or not at all, you get exactly your original, and only those that didn't come back are listed.
+
+None of these five calls panics or runs forever, as long as there's enough memory.
 
 The proofs are in proofs/ and beside the code. They assume what Stet's standard library and its `unicode` package claim. They can't cover a service that writes a token's exact form by itself, since nothing tells that from the token.
 
@@ -98,9 +153,11 @@ The proofs are in proofs/ and beside the code. They assume what Stet's standard 
 - That when a reply has problems, each `:invented` or `:garbled` that's listed is real, and that no problem is listed twice.
 - That a crossing is still listed when other tokens are missing or repeated.
 - That no character outside ASCII turns into a letter of the key when its case is changed.
-- The wording of a `MarkError`, and `describe`.
+- Which of the places that fit a part ends at, and that a stretch of only tokens and blanks isn't a part. A slow model of the rules checks both.
+- Which problems `check` lists when a part's own tokens are missing, repeated or misplaced, and that `join` lists the same ones.
+- The wording of the failures, the numbers in a `LimitTooSmall` or a `WrongReplyCount`, and `describe`.
 - `find_marks`, including which tags it pairs, that `protect` accepts what it finds, and that it doesn't panic. That goes for keeping comments, scripts and styles whole too. Just two parts are proved: there are no pairs without `:tags`, and remembering the searches that failed never changes where a tag, comment, script or style ends.
-- Speed. test/large.stet runs 80 MB, and texts that are built to be slow.
+- Speed. test/large.stet runs 80 MB, test/many_parts.stet runs a million parts, and both run texts that are built to be slow.
 
 ## What's checked at run time
-`original` and `describe` check that the span you give them fits the text, and panic if it doesn't.
+`original` and `describe` check that the span you give them fits the text, and panic if it doesn't. `check` panics if there's no part with that index.
