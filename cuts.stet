@@ -34,11 +34,6 @@ fn Shielded.smallest_limit(self) -> Size {
       if @can_split_at(limit) { limit >= smallest }
     }
 
-    invariant smallest >= 1 and (@slots.is_empty() or @tokens.spelling(0).size <= smallest)
-    invariant every done in 0..at {
-      if @text.is_boundary(done) { utf8_width(@text[done]) <= smallest }
-    }
-
     proof char_is_whole(@text, at)
     size = char_at(@text, at).utf8_size()
     smallest = max(smallest, size)
@@ -61,7 +56,6 @@ fn Shielded.end_of_stretch(self, openers: [Size?], start: Place, limit: Int) -> 
   var place = start, stop: Stop? = none
   var best = start, best_kind = Break.anywhere
   while place.sent < @text.size {
-    invariant @is_place(place) and @is_place(best)
     invariant if place == start {
       best_kind == :anywhere
     } else {
@@ -111,7 +105,6 @@ fn Shielded.has_prose(self, start: Place, end: Place) -> Bool {
 
   var place = start
   while place.original < end.original {
-    invariant @is_place(place) and every at in start.original..place.original { not @is_prose(at) }
     decreases end.original - place.original
 
     if not @is_at_token(place) and not blanks.has(@text[place.sent]) { return true }
@@ -141,7 +134,6 @@ fn Shielded.step(self, place: Place) -> Place {
     Place { sent: place.sent + size, original: @slots[place.slot].span.end, slot: place.slot + 1 }
   } else {
     proof char_comes_next(self, place)
-    proof char_is_whole(@text, place.sent)
     size = char_at(@text, place.sent).utf8_size()
     Place { sent: place.sent + size, original: place.original + size, slot: place.slot }
   }

@@ -175,14 +175,6 @@ pub fn openers_of(slots: [Slot]) -> List<Size?> {
 
   var openers = List<Size?>.filled(slots.size, none)
   for index, slot in slots {
-    invariant openers.size == slots.size and every closer, opener in openers {
-      if opener is some(at) { at < index and slots[at].closer == closer }
-    }
-
-    invariant every done in 0..index {
-      if slots[done].closer is some(closer) { openers[closer] == done }
-    }
-
     if slot.closer is some(closer) { openers[closer] = index }
   }
 

@@ -171,9 +171,7 @@ pub fn Split.join(self, replies: [Text?]) -> Joined fails WrongReplyCount {
       == @joined_through(replies, index)
     invariant fallbacks.map(fallback => fallback.index)
       == in_context.indexes(0, index).filter(earlier => not @keeps(earlier, replies[earlier]))
-    invariant every fallback in fallbacks { @is_explained(fallback, replies) }
 
-    prove in_context.indexes(0, index + 1) == in_context.indexes(0, index) + [index]
     if replies[index] is some(reply) and reply.bytes.skip(0, blanks) < reply.size {
       restored = @check(index, reply)
       prove @keeps(index, replies[index]) == restored.problems.is_empty()

@@ -64,14 +64,7 @@ proof fn ranks_decide(slots: [Slot], order: [Size], ranks: [Int]) {
 
   claim problems.is_sound(slots, order) == nest_by(slots, ranks)
 
-  if nest_by(slots, ranks) { sound_by_ranks(slots, order, ranks) }
   if problems.is_sound(slots, order) { ranks_of_sound(slots, order, ranks) }
-}
-
-proof fn sound_by_ranks(slots: [Slot], order: [Size], ranks: [Int]) {
-  require nest_by(slots, ranks), is_in_order(order, ranks)
-
-  claim problems.opens_first(slots, order) and problems.nests(slots, order)
 }
 
 proof fn ranks_of_sound(slots: [Slot], order: [Size], ranks: [Int]) {
@@ -176,7 +169,6 @@ proof fn whole_is_ranked(slots: [Slot], start: Size, end: Size, order: [Size]) {
     count_in_indexes(end, slots.size, index)
   }
 
-  prove problems.has_each_once(slots, whole) == has_own_once(start, end, order)
   if has_own_once(start, end, order) {
     follows_ranks(slots.size, start, end, indexes(0, start), order, indexes(end, slots.size))
     ranks_decide(slots, whole, ranks)
@@ -231,7 +223,6 @@ proof fn few_are_enough(
     few_order.count_of(at) == if start <= index < end { order.count_of(index) } else { 1 }
   } by {
     counts_carry_over(involved, few_order, at)
-    if index < start { ascending_has_each_once(before, index) }
     if index >= end { ascending_has_each_once(after, index) }
   }
 
@@ -262,8 +253,6 @@ pub proof fn sound_parts_add_up(
 
   claim is_sound_part(slots, 0, end, before + order)
 
-  prove indexes(middle, slots.size) == indexes(middle, start) + indexes(start, slots.size)
-  prove whole_order(slots.size, 0, start, before) == whole_order(slots.size, 0, middle, done)
   neighbors_add_up(slots, start, end, before, order)
 }
 
@@ -286,31 +275,8 @@ proof fn neighbors_add_up(slots: [Slot], start: Size, end: Size, before: [Size],
   whole_is_ranked(slots, start, end, order)
   whole_is_ranked(slots, 0, end, both)
   prove has_own_once(0, end, both)
-  prove every index in 0..start {
-    0 <= first[index] < before.size and ranks[index] == first[index]
-  } by {
-    place_in_both(before, order, index)
-  }
-
-  prove every index in start..slots.size {
-    0 <= second[index] and ranks[index] == before.size + second[index]
-  } by {
-    if index < end { place_in_both(before, order, index) }
-  }
 
   ranks_add_up(slots, start, before.size, first, second, ranks)
-}
-
-proof fn place_in_both(before: [Size], order: [Size], index: Size) {
-  require (before + order).count_of(index) == 1
-
-  claim if before.has(index) {
-    0 <= place_in(before, index) < before.size
-      and place_in(before + order, index) == place_in(before, index)
-  } else {
-    0 <= place_in(order, index)
-      and place_in(before + order, index) == before.size + place_in(order, index)
-  }
 }
 
 // If two pairs cross only once both sides have moved, then they both open on the first side and

@@ -100,7 +100,6 @@ proof fn stretch_is_shielded(shielded: Shielded, issued: Tokens, index: Int, at:
     == shielded_from(source[..end], slots[..issued.end], issued, index, at)
       + shielded_from(source, slots, shielded.tokens, issued.end, end)
 
-  prove every earlier in 0..issued.end { slots[earlier].span.end <= end }
   if index < issued.end {
     stretch_is_shielded(shielded, issued, index + 1, slots[index].span.end, end)
   }
@@ -123,7 +122,6 @@ proof fn untouched_part_passes(shielded: Shielded, part: Part) {
     part.first_slot,
     part.range.start,
   )
-  prove every earlier in 0..issued.end { shielded.slots[earlier].span.end <= part.range.end }
   tokens.avoids_every_part(shielded.tokens, shielded.source, 0, part.range.end)
   untouched_is_read(shielded, issued, part.first_slot, part.range.start, part.range.end)
   unmoved_is_sound(
