@@ -5,9 +5,10 @@ None.
 
 ## Rules that must always hold
 1. If I shield a text and restore it straight away, I get exactly my text, and no complaints.
-2. A token is never something that my text already says, in any case or spacing. Nor does my text
-   spell one when the tokens in it are dropped or moved.
-3. A token whose case or spacing was changed still comes back as its span.
+2. A token is never something that my text already says, in any case, spacing or width. Nor does my
+   text spell one when the tokens in it are dropped or moved.
+3. A token whose case or spacing was changed still comes back as its span. In any mix of full-width
+   letters, digits and the brackets `［］【】`, it comes back as the same span as it would in ASCII.
 4. A damaged token never comes back as a span unless that's the only one it can stand for.
 5. I'm told of every token that's missing, repeated or invented.
 6. I'm always told if a closing tag lands before its opener, or if my pairs no longer nest.
@@ -23,6 +24,7 @@ None.
 13. One part's reply never changes whether another part is kept.
 14. Splitting, checking every part and joining take time in step with my text and the replies, even
     with a million parts. Each copy of a repeated token costs as much as its span.
+15. The full-width prose of a reply is kept as it came, and is never narrowed to ASCII.
 
 For a part's reply, rules 3 to 7 are about that part's own tokens. Any other token is invented.
 
@@ -33,7 +35,9 @@ For a part's reply, rules 3 to 7 are about that part's own tokens. Any other tok
   key itself was misspelled, or lost its bracket and gained a space, the span is only missing.
 - The key avoids my text as it's written, and with its spans cut out. If the outside process rewords
   the text into something that spells a token, that's taken for the token. That includes turning a
-  full-width `［ＺＱＸ１］` into ASCII.
+  circled `[ⓏⓆⓍ①]` into ASCII.
+- Wherever the key is looked for, a full-width letter, digit or token's bracket counts as its ASCII
+  form. So a text with `ＺＱＸ` gets a longer key, and one with `Z１QX` doesn't, just as with `Z1QX`.
 - If pairs cross in many ways, at least one crossing is reported, but maybe not all. A pair whose
   closer came first, or that lost a tag, isn't checked for crossing, since it's reported already.
 - When a phrase is looked for, an accent that's written as a character of its own counts as part of
