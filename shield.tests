@@ -95,6 +95,14 @@ const fragments = [
   " ",
   "\u{200b}",
   "ß",
+  "【",
+  "］",
+  "［ＺＱＸ１］",
+  "ｚ",
+  "Ｑ",
+  "ｘ",
+  "Ｖ",
+  "１",
 ]
 
 type Fragment = Int where 0 <= it < fragments.size

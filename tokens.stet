@@ -5,8 +5,9 @@
 part proofs/tokens
 
 import unicode
+import ./widths { narrow_at, narrowed }
 
-// No character outside ASCII turns into one of a key's letters when its case is changed.
+// No other letter turns into one of a key's, in either width, when its case is changed.
 const key_stem = "ZQX"
 const key_endings = ["V", "Q", "X"]
 
@@ -146,13 +147,14 @@ pub fn Tokens.later_keys(self, piece: Str) -> List<Int> {
   @loose_keys(piece).filter(at => at > own)
 }
 
-// Keeps just the visible ASCII characters, in capitals. Changed case and added spaces make no
-// difference to the result.
+// Keeps just the characters that count as visible ASCII, in capitals. Changed case, changed width
+// and added spaces make no difference to the result.
 fn squeeze(text: Str) -> Text {
   claim result == squeezed_form(text)
 
   var squeezed = ""
-  for byte in text.bytes {
+  for at in 0..text.size {
+    byte = narrow_at(text, at)
     if byte is '!'..='~' { squeezed.push(byte.upper_ascii()) }
   }
 
@@ -185,7 +187,7 @@ fn is_spacing(char: Char) -> Bool {
 // The claims are written in terms of these definitions.
 
 pub spec fn squeezed_form(text: [u8]) -> [u8] {
-  text
+  narrowed(text)
     .filter(byte => '!' <= byte <= '~')
     .map(byte => if 'a' <= byte <= 'z' { byte - 32 } else { byte })
 }
@@ -268,7 +270,7 @@ pub spec fn Tokens.has_loose_key_at(self, piece: [u8], at: Int) -> Bool {
     and (not @starts_as_token(piece) or any before in 1..at { '!' <= piece[before] <= '~' })
 }
 
-// The text doesn't have the tokens' key, in any case or spacing.
+// The text doesn't have the tokens' key, in any case, spacing or width.
 pub spec fn Tokens.avoids(self, text: [u8]) -> Bool { not squeezed_form(text).contains(@key) }
 
 pub spec fn is_first_piece(text: [u8], size: Int) -> Bool {

@@ -7,12 +7,14 @@ test "every token of a text has the same width" {
   expect Tokens([], 91).spell(0) == "[ZQX100]"
 }
 
-test "the key isn't one that the text has, in any case or spacing" {
-  source = each("[ZQX1]", "zqx", "Z q\nX", "z\u{a0}q\u{200b}x")
+test "the key isn't one that the text has, in any case, spacing or width" {
+  source = each("[ZQX1]", "zqx", "Z q\nX", "z\u{a0}q\u{200b}x", "ＺＱＸ", "ｚ Qｘ")
   expect Tokens([source], 1).spell(0) == "[ZQXV1]"
 }
 
 expect Tokens(["ZQX", "ZQXV"], 1).key == "ZQXVV"
+expect Tokens(["ZQXＶ"], 1).key == "ZQXQ"
+expect Tokens(["Z1QX", "Z１QX"], 1).key == "ZQX"
 
 test "a text that's full of keys still gets a short one" {
   var keys: List<Text> = ["ZQX"]
@@ -28,7 +30,8 @@ test "no other character changes case into a letter of a key" {
   letters = key_stem + key_endings.join("")
   var others = ""
   for code in 128..0x20000 {
-    if Char.of(u32(code)) is some(char) { others.push_char(char) }
+    char = Char.of(u32(code)) else continue
+    if not "ＺＱＸＶｚｑｘｖ".contains("{char}") { others.push_char(char) }
   }
 
   changed = squeeze(unicode.upper(others) + unicode.lower(others))

@@ -1,0 +1,46 @@
+// The full-width forms that a token's characters may come back in.
+
+// Returns the ASCII form of the full-width letter, digit or bracket that starts at this offset, or
+// else the byte that's there. A text is read this way, and not converted, so its offsets still
+// hold.
+pub inline fn narrow_at(text: [u8], at: Int) -> u8 {
+  require 0 <= at < text.size
+
+  claim result == narrow_byte(text, at)
+
+  if text[at] < 0xe3 { return text[at] }
+  match text[at..] {
+    [0xef, 0xbc, 0xbb, ..] | [0xe3, 0x80, 0x90, ..] => '['
+    [0xef, 0xbc, 0xbd, ..] | [0xe3, 0x80, 0x91, ..] => ']'
+    [0xef, 0xbc, last, ..] if last is 0x90..=0x99 => '0' + (last - 0x90)
+    [0xef, 0xbc, last, ..] if last is 0xa1..=0xba => 'A' + (last - 0xa1)
+    [0xef, 0xbd, last, ..] if last is 0x81..=0x9a => 'a' + (last - 0x81)
+    else => text[at]
+  }
+}
+
+// The claims are written in terms of these definitions.
+
+// The code point that this one counts as in a token.
+pub spec fn narrow_code(code: Int) -> Int {
+  match code {
+    0xff3b | 0x3010 => '['
+    0xff3d | 0x3011 => ']'
+    0xff10..=0xff19 | 0xff21..=0xff3a | 0xff41..=0xff5a => code - 0xfee0
+    else => code
+  }
+}
+
+pub spec fn narrow_byte(text: [u8], at: Int) -> u8 {
+  byte = text.get(at) else return 0
+  if utf8_whole(text, at) and narrow_code(utf8_point(text, at)) < 128 {
+    u8(narrow_code(utf8_point(text, at)))
+  } else {
+    byte
+  }
+}
+
+// The text, with the first byte of each full-width form replaced by its ASCII form.
+pub spec fn narrowed(text: [u8]) -> [u8] {
+  range_list(0, text.size).map(at => narrow_byte(text, at))
+}
