@@ -32,7 +32,7 @@ pub type Shielded { pub readonly text: Text, source: Text, slots: List<Slot>, to
 pub data Restored {
   text: Text,
   problems: List<Problem>,
-  // The spans whose tokens had their case or spacing changed, which does no harm.
+  // The spans whose tokens had their case, width or spacing changed, which does no harm.
   repaired: List<Span>,
 }
 

@@ -47,8 +47,8 @@ test "a garbled token isn't guessed at, and doesn't hide the next one" {
 }
 
 test "a token whose brackets were lost or changed isn't left in the text unreported" {
-  restored = sentence().restore("[ZQX1] [ZQX2] (zqx2) 【ZQX3】 ZQX")
-  expect restored.text == "Acme `make` (zqx2) 【ZQX3】 ZQX"
+  restored = sentence().restore("[ZQX1] [ZQX2] (zqx2) 「ZQX3」 ZQX")
+  expect restored.text == "Acme `make` (zqx2) 「ZQX3」 ZQX"
   expect restored.problems == [:garbled(13), :garbled(22), :garbled(30)]
   expect sentence().restore("[ZQX1] [ZQX2] jazz Q x").problems == []
 }
@@ -164,7 +164,7 @@ test "any reply can be read" (reply: Str, parts: [(Fragment, Bool)]) {
   }
 }
 
-const remains = ["[ZQX1", "[ zqx 2", "[Z QX", "[語ZQX1", "ZQX2]", "(zqx1)", "【ZQX9】", "zQx"]
+const remains = ["[ZQX1", "[ zqx 2", "[Z QX", "[語ZQX1", "ZQX2]", "(zqx1)", "「ZQX9」", "zQx"]
 
 type Remains = Int where 0 <= it < remains.size
 

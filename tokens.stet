@@ -1,17 +1,17 @@
 // How tokens are spelled, and how they're recognized after an outside process has had them.
 //
-// A token is a key and a number in square brackets, such as [ZQX12].
+// A token is a key and a number in square brackets, such as [ZQX12]. It's sent in ASCII, but may
+// come back in full width, so [ and ] in these comments stand for any of their forms.
 
 part proofs/tokens
 
 import unicode
-import ./widths { narrow_at, narrowed }
+import ./widths { form_size, narrow_at, narrow_byte, narrow_code, narrowed }
 
 // No other letter turns into one of a key's, in either width, when its case is changed.
 const key_stem = "ZQX"
 const key_endings = ["V", "Q", "X"]
 
-const brackets = ascii_set("[]")
 const digits = ascii_set("0123456789")
 const visible = ascii_set_where(byte => byte is '!'..='~')
 
@@ -24,7 +24,7 @@ pub type Tokens { key: Text, first: Int, pub readonly start: Size, pub readonly 
 
 pub type Reading =
   | ordinary      // It isn't a token.
-  | issued(Size)  // It's the token with this index, apart from case and spaces.
+  | issued(Size)  // It's the token with this index, apart from case, width and spaces.
   | invented      // It has a token's form, but its number was never given out.
   | garbled       // It begins as a token does, but can't be read as one.
 
@@ -87,19 +87,24 @@ pub fn piece_size(text: [u8]) -> Size {
 
   claim is_first_piece(text, result) and result == first_piece_size(text)
 
-  at = 1 + (text[1..].find_in(brackets) else return text.size)
-  if text[at] == ']' { at + 1 } else { at }
+  for at in 1..text.size {
+    byte = narrow_at(text, at)
+    if byte == '[' { return at }
+    if byte == ']' { return at + form_size(text[at]) }
+  }
+
+  text.size
 }
 
 pub fn Tokens.read(self, piece: Str) -> Reading {
-  // A piece is read as a token exactly if it differs from that token only in case and spaces.
+  // A piece is read as a token exactly if the two differ only in case, width and spaces.
   claim if result is :issued(index) { @index_in(piece) == index } else { @index_in(piece) is none }
   claim (result is :invented) == @is_invented(piece)
   claim (result is :garbled) == (@starts_as_token(piece) and not @has_form(piece))
   claim (result is :ordinary) == not @starts_as_token(piece)
   claim if @avoids(piece) { result is :ordinary }
 
-  if piece.get(0) != '[' { return :ordinary }
+  if piece.is_empty() or narrow_at(piece, 0) != '[' { return :ordinary }
   squeezed = squeeze(piece)
   after_key = squeezed.bytes[1..].strip_prefix(@key) else return :ordinary
   numeral = after_key.strip_suffix("]") else return :garbled
@@ -170,8 +175,10 @@ fn has_foreign_chars(piece: Str) -> Bool {
     return false
   }
 
+  var at = 0
   for char in piece.chars {
-    if char is not '!'..='~' and not is_spacing(char) { return true }
+    if not visible.has(narrow_at(piece, at)) and not is_spacing(char) { return true }
+    at += char.utf8_size()
   }
 
   false
@@ -197,7 +204,7 @@ spec fn is_plain_ascii(text: [u8]) -> Bool {
 }
 
 pub spec fn is_ascii_or_spaces(text: [u8]) -> Bool {
-  every code in utf8_chars(text) { '!' <= code <= '~' or is_space_code(code) }
+  every code in utf8_chars(text) { '!' <= narrow_code(code) <= '~' or is_space_code(code) }
 }
 
 // Unicode's White_Space and Default_Ignorable_Code_Point.
@@ -221,9 +228,11 @@ pub spec fn Tokens.spelling(self, index: Int) -> [u8] {
   ['['] + @key.bytes + decimal(@first + index) + [']']
 }
 
-// The piece is the token with this index, apart from case and spaces.
+// The piece is the token with this index, apart from case, width and spaces.
 pub spec fn Tokens.is_token(self, piece: [u8], index: Int) -> Bool {
-  piece.get(0) == '[' and squeezed_form(piece) == @spelling(index) and is_ascii_or_spaces(piece)
+  narrow_byte(piece, 0) == '['
+    and squeezed_form(piece) == @spelling(index)
+    and is_ascii_or_spaces(piece)
 }
 
 // Which token the piece is, if it's any.
@@ -237,10 +246,10 @@ pub spec fn Tokens.index_in(self, piece: [u8]) -> Size? {
 }
 
 pub spec fn Tokens.starts_as_token(self, piece: [u8]) -> Bool {
-  piece.get(0) == '[' and appears_at(squeezed_form(piece), @key, 1)
+  narrow_byte(piece, 0) == '[' and appears_at(squeezed_form(piece), @key, 1)
 }
 
-// The piece is the key and a number in brackets, apart from case and spaces.
+// The piece is the key and a number in brackets, apart from case, width and spaces.
 pub spec fn Tokens.has_form(self, piece: [u8]) -> Bool {
   squeezed = squeezed_form(piece)
   @starts_as_token(piece)
@@ -273,10 +282,17 @@ pub spec fn Tokens.has_loose_key_at(self, piece: [u8], at: Int) -> Bool {
 // The text doesn't have the tokens' key, in any case, spacing or width.
 pub spec fn Tokens.avoids(self, text: [u8]) -> Bool { not squeezed_form(text).contains(@key) }
 
+pub spec fn ends_with_bracket(text: [u8]) -> Bool {
+  text.ends_with("]") or text.ends_with("］") or text.ends_with("】")
+}
+
 pub spec fn is_first_piece(text: [u8], size: Int) -> Bool {
   1 <= size <= text.size
-    and (every at in 1..size { text[at] != '[' and (text[at] != ']' or at == size - 1) })
-    and (size == text.size or text[size] == '[' or (size > 1 and text[size - 1] == ']'))
+    and (size == text.size or narrow_byte(text, size) == '[' or ends_with_bracket(text[1..size]))
+    and every at in 1..size {
+      narrow_byte(text, at) != '['
+        and (narrow_byte(text, at) != ']' or at + utf8_width(text[at]) == size)
+    }
 }
 
 pub spec fn first_piece_size(text: [u8]) -> Int {
@@ -284,8 +300,9 @@ pub spec fn first_piece_size(text: [u8]) -> Int {
   claim if text.size > 0 { is_first_piece(text, result) }
 
   if text.size == 0 { return 0 }
-  at = text[1..].find_where(byte => byte == '[' or byte == ']') else return text.size
-  if text[at + 1] == ']' { at + 2 } else { at + 1 }
+  skipped = narrowed(text)[1..].find_where(byte => byte is '[' | ']') else return text.size
+  at = 1 + skipped
+  if narrow_byte(text, at) == ']' { at + utf8_width(text[at]) } else { at }
 }
 
 // The text, cut before each [ and after each ] that doesn't begin a piece.

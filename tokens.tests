@@ -51,6 +51,16 @@ test "changed case and added spaces don't hide a token" {
   expect Tokens([], 20).read(piece) == :issued(2)
 }
 
+test "every mix of widths and cases is the same token" {
+  tokens = Tokens([], 20)
+  var pieces: List<Text> = [""]
+  for forms in ["[［【", "ZzＺｚ", "QqＱｑ", "XxＸｘ", "1１", "2２", "]］】"] {
+    pieces = pieces.flat_map(piece => forms.char_list().map(form => "{piece}{form}"))
+  }
+
+  for piece in pieces { expect tokens.read(piece) == :issued(2) }
+}
+
 test "a number that wasn't given out is invented" {
   piece = each("[ZQX30]", "[ZQX9]", "[ZQX0]", "[ZQX012]", "[ZQX99999999999999999999999]")
   expect Tokens([], 20).read(piece) == :invented
@@ -75,8 +85,7 @@ test "a token that loses or gains a digit doesn't turn into another" {
 }
 
 test "other damage leaves a token garbled" {
-  piece =
-    each("[ZQX12", "[ZQX1 2 apples", "[ZQX]", "[ZQX-12]", "[ZQX1é2]", "[語ZQX12]", "[ZQX１２]")
+  piece = each("[ZQX12", "[ZQX1 2 apples", "[ZQX]", "[ZQX-12]", "[ZQX1é2]", "[語ZQX12]", "[ZQX①②]")
   expect Tokens([], 20).read(piece) == :garbled
 }
 
@@ -88,3 +97,7 @@ expect piece_size("[ab]c]") == 4
 expect piece_size("[ab[c]") == 3
 expect piece_size("[ab") == 3
 expect piece_size("ab[c]") == 2
+expect piece_size("【ab］c]") == 8
+expect piece_size("[ab】c]") == 6
+expect piece_size("［ab【c]") == 5
+expect piece_size("「a」［c]") == 7

@@ -19,6 +19,11 @@ pub inline fn narrow_at(text: [u8], at: Int) -> u8 {
   }
 }
 
+// Returns the size of a token's letter, digit or bracket, in either width, from its first byte.
+pub fn form_size(first: u8) -> Size {
+  if first < 128 { 1 } else { 3 }
+}
+
 // The claims are written in terms of these definitions.
 
 // The code point that this one counts as in a token.

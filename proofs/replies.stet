@@ -1,7 +1,7 @@
 // What `restore` does with a rewritten reply, said without reference to how it's cut into pieces.
 part of shield
 
-// Wherever a token is, in any case or spacing, it comes back as its span.
+// Wherever a token is, in any case, width or spacing, it comes back as its span.
 pub proof fn token_is_restored(
   shielded: Shielded,
   reply: Str,
@@ -31,7 +31,7 @@ pub proof fn invented_is_reported(
   after: [u8],
 ) {
   require reply.bytes == before + token + after
-  require shielded.tokens.is_invented(token), token.last() == ']'
+  require shielded.tokens.is_invented(token), tokens.ends_with_bracket(token)
 
   claim if shielded.restore(reply) returns restored {
     any problem in restored.problems { problem is :invented(_, text) and text == token }
@@ -114,9 +114,10 @@ spec fn Shielded.are_sound(self, passages: [Passage]) -> Bool {
   }
 }
 
-// The text runs from the token's [ through its ], and differs from it only in case and spaces.
+// The text runs from the token's [ through its ], and differs from it only in case, width and
+// spaces.
 spec fn Shielded.is_whole_token(self, text: [u8], index: Size) -> Bool {
-  index < @slots.size and @tokens.is_token(text, index) and text.last() == ']'
+  index < @slots.size and @tokens.is_token(text, index) and tokens.ends_with_bracket(text)
 }
 
 proof fn splits_at_token(shielded: Shielded, before: [u8], token: [u8], after: [u8], index: Size) {

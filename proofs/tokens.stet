@@ -3,7 +3,7 @@ part of tokens
 
 // Whatever is around it can't hide a token, whether it was given out or invented.
 pub proof fn token_is_a_piece(tokens: Tokens, before: [u8], token: [u8], after: [u8]) {
-  require tokens.has_form(token), token.last() == ']'
+  require tokens.has_form(token), ends_with_bracket(token)
 
   claim pieces_of(before + token + after) == pieces_of(before) + [token] + pieces_of(after)
 
@@ -19,7 +19,7 @@ pub proof fn issued_has_form(tokens: Tokens, token: [u8], index: Size) {
 }
 
 proof fn bracket_starts_a_piece(before: [u8], rest: [u8]) {
-  require rest.get(0) == '['
+  require narrow_byte(rest, 0) == '['
   decreases before.size
 
   claim pieces_of(before + rest) == pieces_of(before) + pieces_of(rest)

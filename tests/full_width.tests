@@ -1,7 +1,65 @@
 // Tokens that come back in full-width characters, through the calls that a caller makes.
-import shield { Restored, Shielded }
+import shield { Fallback, Joined, Restored, Shielded, Span }
 
 fn protect(source: Str) -> Shielded { shield.protect(source, shield.find_marks(source, [:tags])) }
+
+const opener = Span { start: 4, end: 7 }
+const closer = Span { start: 11, end: 15 }
+
+fn restore(reply: Str) -> Restored {
+  shielded = protect("Run <b>sync</b> now.")
+  expect shielded.text == "Run [ZQX1]sync[ZQX2] now."
+  shielded.restore(reply)
+}
+
+test "full-width brackets are repaired" {
+  expect restore("今すぐ【ZQX1】同期【ZQX2】を実行。")
+    == Restored { text: "今すぐ<b>同期</b>を実行。", problems: [], repaired: [opener, closer] }
+}
+
+test "so are letters and digits, in any mix with changed case and added spaces" {
+  expect restore("［ＺＱＸ１］同期[ZQX2]")
+    == Restored { text: "<b>同期</b>", problems: [], repaired: [opener] }
+  expect restore("【 ｚQx１]同期[ZQＸ 2］")
+    == Restored { text: "<b>同期</b>", problems: [], repaired: [opener, closer] }
+}
+
+test "full-width prose is kept as it came" {
+  expect restore("【注意】ＯＳ２を［ZQX1］同期［ZQX2］")
+    == Restored { text: "【注意】ＯＳ２を<b>同期</b>", problems: [], repaired: [opener, closer] }
+}
+
+test "an invented token is left in full width" {
+  restored = restore("[ZQX1]同期[ZQX2]［ＺＱＸ９］")
+  expect restored.text == "<b>同期</b>［ＺＱＸ９］"
+  expect restored.problems == [:invented(13, "［ＺＱＸ９］")]
+}
+
+test "a full-width token counts when order, repeats and nesting are checked" {
+  reversed = restore("【ZQX2】同期［ＺＱＸ１］")
+  expect reversed.text == "</b>同期<b>" and reversed.problems == [:closer_first(opener, closer)]
+
+  repeated = restore("[ZQX1]【ZQX1】同期[ZQX2]")
+  expect repeated.text == "<b><b>同期</b>" and repeated.problems == [:repeated(opener, 2)]
+
+  crossed = protect("<a><b></b></a>").restore("【ZQX1】[ZQX２][ＺQX4][ZQX3］")
+  expect crossed.text == "<a><b></a></b>" and crossed.problems is [:crossed(_, _)]
+}
+
+test "a part's own tokens are repaired, and another part's are invented" {
+  split = protect("Run <b>sync</b> now. Then <i>wait</i>.").split(30)
+  first = "【ZQX1】同期【ZQX2】。"
+  second = "［ＺＱＸ３］待機［ＺＱＸ４］。"
+  expect split.check(0, first)
+    == Restored { text: "<b>同期</b>。", problems: [], repaired: [opener, closer] }
+  expect split.join([first, second])
+    == Joined { text: "<b>同期</b>。 <i>待機</i>。", fallbacks: [] }
+
+  joined = split.join(["[ZQX1]同期[ZQX2]。［ＺＱＸ３］", second])
+  expect joined.text == "Run <b>sync</b> now. <i>待機</i>。"
+  expect joined.fallbacks
+    == [Fallback { index: 0, is_unanswered: false, problems: [:invented(16, "［ＺＱＸ３］")] }]
+}
 
 test "what my own text says in full width is never taken for a token" {
   source = each("［ＺＱＸ１］", "【ZQX1】", "【ｚ Qｘ２]", "ｚｑｘ") + "<br>"
