@@ -160,7 +160,9 @@ test "any reply can be read" (reply: Str, parts: [(Fragment, Bool)]) {
   restored = sentence().restore(build(parts).0 + reply)
   for problem in restored.problems {
     if problem is :invented(at, token) { expect restored.text[at..].starts_with(token) }
-    if problem is :garbled(at) { expect restored.text[at] is '[' | 'Z' | 'z' }
+    if problem is :garbled(at) {
+      expect restored.text[at..].char_list()[0] is '[' | '［' | '【' | 'Z' | 'z' | 'Ｚ' | 'ｚ'
+    }
   }
 }
 

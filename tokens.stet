@@ -131,14 +131,25 @@ pub fn Tokens.loose_keys(self, piece: Str) -> List<Int> {
 
   var found = List<Int>()
   for at in 0..piece.size - @key.size + 1 {
-    if piece.bytes[at..at + @key.size].equals_no_case_ascii(@key) {
-      proof if @avoids(piece) { avoids_every_part(self, piece, at, at + @key.size) }
-      proof key_in_any_case(self, piece.bytes[at..at + @key.size])
+    if @is_key_at(piece, at) {
+      proof key_in_any_form(self, piece, at)
       found.push(at)
     }
   }
 
   found
+}
+
+inline fn Tokens.is_key_at(self, piece: Str, start: Size) -> Bool {
+  claim result == @has_key_at(piece, start)
+
+  var at: Int = start
+  for letter in @key.bytes {
+    if at >= piece.size or narrow_at(piece, at).upper_ascii() != letter { return false }
+    at += form_size(piece[at])
+  }
+
+  true
 }
 
 // Returns where the key is in a garbled piece, apart from the one that follows its bracket. A token
@@ -148,7 +159,9 @@ pub fn Tokens.later_keys(self, piece: Str) -> List<Int> {
 
   claim every at in 0..piece.size { result.has(at) == @has_loose_key_at(piece, at) }
 
-  own = 1 + (piece.bytes[1..].find_in(visible) else panic("a garbled piece has the key"))
+  var own = 1
+  while not visible.has(narrow_at(piece, own)) { own += 1 }
+
   @loose_keys(piece).filter(at => at > own)
 }
 
@@ -269,14 +282,23 @@ pub spec fn Tokens.is_stray(self, piece: [u8]) -> Bool {
     and (@starts_as_token(piece) or any at in 0..piece.size { @has_key_at(piece, at) })
 }
 
-pub spec fn Tokens.has_key_at(self, text: [u8], at: Int) -> Bool {
-  0 <= at <= text.size - @key.size and text[at..at + @key.size].equals_no_case_ascii(@key)
+pub spec fn Tokens.has_key_at(self, text: [u8], at: Int) -> Bool { has_letters_at(text, at, @key) }
+
+// These capitals are at this offset, in any case and width, with nothing between them.
+spec fn has_letters_at(text: [u8], at: Int, letters: [u8]) -> Bool {
+  decreases letters.size
+
+  letter = letters.first() else return true
+  0 <= at < text.size
+    and narrow_byte(text, at).upper_ascii() == letter
+    and has_letters_at(text, at + utf8_width(text[at]), letters[1..])
 }
 
 // The key is at this offset, and it isn't the one that follows a token's opening bracket.
 pub spec fn Tokens.has_loose_key_at(self, piece: [u8], at: Int) -> Bool {
   @has_key_at(piece, at)
-    and (not @starts_as_token(piece) or any before in 1..at { '!' <= piece[before] <= '~' })
+    and (not @starts_as_token(piece)
+      or any before in 1..at { '!' <= narrow_byte(piece, before) <= '~' })
 }
 
 // The text doesn't have the tokens' key, in any case, spacing or width.
@@ -355,10 +377,8 @@ pub proof fn avoids_every_part(tokens: Tokens, text: [u8], start: Int, end: Int)
     == squeezed_form(text[..start]) + squeezed_form(text[start..end]) + squeezed_form(text[end..])
 }
 
-proof fn key_in_any_case(tokens: Tokens, text: [u8]) {
-  require text.equals_no_case_ascii(tokens.key)
+proof fn key_in_any_form(tokens: Tokens, text: [u8], at: Int) {
+  require tokens.has_key_at(text, at)
 
   claim not tokens.avoids(text)
-
-  prove squeezed_form(text) == tokens.key.bytes
 }

@@ -37,10 +37,7 @@ pub proof fn keyless_is_ordinary(tokens: Tokens, piece: [u8]) {
 
   if tokens.index_in(piece) is some(index) { issued_has_form(tokens, piece, index) }
   prove every at in 0..piece.size { not tokens.has_key_at(piece, at) } by {
-    if tokens.has_key_at(piece, at) {
-      avoids_every_part(tokens, piece, at, at + tokens.key.size)
-      key_in_any_case(tokens, piece[at..at + tokens.key.size])
-    }
+    if tokens.has_key_at(piece, at) { key_in_any_form(tokens, piece, at) }
   }
 }
 

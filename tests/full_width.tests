@@ -1,5 +1,6 @@
 // Tokens that come back in full-width characters, through the calls that a caller makes.
-import shield { Fallback, Joined, Restored, Shielded, Span }
+import shield { Fallback, Joined, Problem, Restored, Shielded, Span }
+import unicode
 
 fn protect(source: Str) -> Shielded { shield.protect(source, shield.find_marks(source, [:tags])) }
 
@@ -46,6 +47,19 @@ test "a full-width token counts when order, repeats and nesting are checked" {
   expect crossed.text == "<a><b></a></b>" and crossed.problems is [:crossed(_, _)]
 }
 
+test "a lost bracket, or any other bracket or digit, leaves a token garbled" {
+  (left, at) =
+    each(("［ＺＱＸ１", 0), ("[ZQX①]", 0), ("（ＺＱＸ１）", 3), ("（ZQX1）", 3), ("「ZQX1」", 3))
+  restored = restore("{left}同期[ZQX2]")
+  expect restored.text == "{left}同期</b>"
+  expect restored.problems == [:missing(opener), :garbled(at)]
+}
+
+test "a token that lost its bracket is reported once, and doesn't hide what remains of others" {
+  expect restore("【　ＺＱＸ１とｚQｘ２】").problems
+    == [:missing(opener), :missing(closer), :garbled(0), :garbled(21)]
+}
+
 test "a part's own tokens are repaired, and another part's are invented" {
   split = protect("Run <b>sync</b> now. Then <i>wait</i>.").split(30)
   first = "【ZQX1】同期【ZQX2】。"
@@ -71,4 +85,50 @@ test "what my own text says in full width is never taken for a token" {
 test "nor is the full-width text around a dropped token" {
   restored = protect("［ＺＱ<br>Ｘ１］").restore("［ＺＱＸ１］")
   expect restored.text == "［ＺＱＸ１］" and restored.problems is [:missing(_)]
+}
+
+// Generated replies are made of these, so that they have whole tokens, remains and prose.
+const fragments = [
+  "[ZQX1]", "[ zqx 2]", "[ZQX9]", "[ZQX", "[Z Q", "zQx", "Z", "X", "1]", "0", "[", "]", "(", " ",
+  "語",
+]
+
+type Fragment = Int where 0 <= it < fragments.size
+type Width = ascii | full | lenticular
+
+fn widen(char: Char, width: Width) -> Char {
+  match (width, char) {
+    (:ascii, _) => char
+    (:lenticular, '[') => '【'
+    (:lenticular, ']') => '】'
+    (_, '[' | ']' | '0'..='9' | 'A'..='Z' | 'a'..='z') => {
+      Char.of(u32(Int(char) + 0xfee0)) else panic("each has a full-width form")
+    }
+    else => char
+  }
+}
+
+fn narrow(text: Str) -> Text { unicode.nfkc(text).replace("【", "[").replace("】", "]") }
+
+test "a reply in any mix of widths is read as it would be in ASCII" (
+  picks: [Fragment],
+  widths: [Width; 7],
+) {
+  plain = picks.map(pick => fragments[pick]).join("")
+  var mixed = ""
+  for at, char in plain.char_list() { mixed.push_char(widen(char, widths[at % widths.size])) }
+
+  expected = restore(plain)
+  restored = restore(mixed)
+  expect narrow(restored.text) == expected.text
+  expect expected.problems == restored.problems.map(problem => match problem {
+    :invented(at, token) => Problem.invented(narrow(restored.text[..at]).size, narrow(token))
+    :garbled(at) => Problem.garbled(narrow(restored.text[..at]).size)
+    else => problem
+  })
+
+  // Everything between the spans is just as it came.
+  for prose in restored.text.replace("</b>", "<b>").split_text("<b>") {
+    expect mixed.contains(prose)
+  }
 }

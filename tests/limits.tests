@@ -17,6 +17,7 @@ expect restored("<b>bold</b>", "[ZQX1] bold [ZQX2]")
 test "some remains of a token are missed, and some prose is taken for them" {
   expect restored("<br>", "[ZQX1] " + each("Z QX9]", "[ZX2]")).problems == []
   expect restored("<br>", "[ZQX1][Z轴与Q值和X轴]").problems == [:garbled(4)]
+  expect restored("<br>", "[ZQX1]【Z轴与Q值和X轴】").problems == [:garbled(4)]
 }
 
 test "a pair with a repeated tag isn't checked for crossing, and every copy is restored" {
