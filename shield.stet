@@ -136,6 +136,7 @@ fn Shielded.swap_back(self, issued: Tokens, reply: Str) -> Swapped {
     invariant every stray in strays { stray is :invented(_, _) | :garbled(_) }
     invariant strays.is_empty() == not done.any(piece => issued.is_stray(piece))
 
+    proof tokens.piece_is_whole(rest)
     piece = rest[..piece_size(rest)]
     rest = rest[piece.size..]
     reading = issued.read(piece)

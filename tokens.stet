@@ -130,7 +130,7 @@ pub fn Tokens.loose_keys(self, piece: Str) -> List<Int> {
   claim if @avoids(piece) { result.is_empty() }
 
   var found = List<Int>()
-  for at in 0..piece.size - @key.size + 1 {
+  for at in 0..piece.size {
     if @is_key_at(piece, at) {
       proof key_in_any_form(self, piece, at)
       found.push(at)
@@ -172,6 +172,8 @@ fn squeeze(text: Str) -> Text {
 
   var squeezed = ""
   for at in 0..text.size {
+    invariant squeezed == visible_capitals(narrowed(text)[..at])
+
     byte = narrow_at(text, at)
     if byte is '!'..='~' { squeezed.push(byte.upper_ascii()) }
   }
@@ -190,6 +192,11 @@ fn has_foreign_chars(piece: Str) -> Bool {
 
   var at = 0
   for char in piece.chars {
+    invariant 0 <= at <= piece.size and _rest == piece.bytes[at..]
+    invariant is_ascii_or_spaces(piece) == is_ascii_or_spaces(_rest)
+
+    prove utf8_whole(piece, at) and utf8_point(piece, at) == Int(char)
+    prove visible.has(narrow_byte(piece, at)) == ('!' <= narrow_code(Int(char)) <= '~')
     if not visible.has(narrow_at(piece, at)) and not is_spacing(char) { return true }
     at += char.utf8_size()
   }
@@ -206,8 +213,10 @@ fn is_spacing(char: Char) -> Bool {
 
 // The claims are written in terms of these definitions.
 
-pub spec fn squeezed_form(text: [u8]) -> [u8] {
-  narrowed(text)
+pub spec fn squeezed_form(text: [u8]) -> [u8] { visible_capitals(narrowed(text)) }
+
+spec fn visible_capitals(text: [u8]) -> [u8] {
+  text
     .filter(byte => '!' <= byte <= '~')
     .map(byte => if 'a' <= byte <= 'z' { byte - 32 } else { byte })
 }
@@ -308,12 +317,18 @@ pub spec fn ends_with_bracket(text: [u8]) -> Bool {
   text.ends_with("]") or text.ends_with("］") or text.ends_with("】")
 }
 
+// There's a ] from offset `at` up to `end`.
+spec fn closes_at(text: [u8], at: Int, end: Int) -> Bool {
+  narrow_byte(text, at) == ']' and at + utf8_width(text[at]) == end
+}
+
 pub spec fn is_first_piece(text: [u8], size: Int) -> Bool {
   1 <= size <= text.size
-    and (size == text.size or narrow_byte(text, size) == '[' or ends_with_bracket(text[1..size]))
+    and (size == text.size
+      or narrow_byte(text, size) == '['
+      or any at in 1..size { closes_at(text, at, size) })
     and every at in 1..size {
-      narrow_byte(text, at) != '['
-        and (narrow_byte(text, at) != ']' or at + utf8_width(text[at]) == size)
+      narrow_byte(text, at) != '[' and (narrow_byte(text, at) != ']' or closes_at(text, at, size))
     }
 }
 
@@ -373,12 +388,35 @@ pub proof fn avoids_every_part(tokens: Tokens, text: [u8], start: Int, end: Int)
 
   claim tokens.avoids(text[start..end])
 
-  prove squeezed_form(text)
-    == squeezed_form(text[..start]) + squeezed_form(text[start..end]) + squeezed_form(text[end..])
+  // A form that `end` cuts short starts in the last two bytes, and nothing from there on is
+  // visible.
+  cut = if end == start or text[end - 1] < 128 {
+    end
+  } else if end == start + 1 or text[end - 2] < 128 {
+    end - 1
+  } else {
+    end - 2
+  }
+
+  whole = narrowed(text)
+  part = narrowed(text[start..end])
+  widths.part_reads_alike(text, start, end)
+  prove part == whole[start..cut] + text[cut..end]
+  prove visible_capitals(text[cut..end]).is_empty()
+  prove visible_capitals(part) == visible_capitals(whole[start..cut])
+  prove visible_capitals(whole)
+    == visible_capitals(whole[..start])
+      + visible_capitals(whole[start..cut])
+      + visible_capitals(whole[cut..])
 }
 
 proof fn key_in_any_form(tokens: Tokens, text: [u8], at: Int) {
   require tokens.has_key_at(text, at)
 
   claim not tokens.avoids(text)
+
+  whole = narrowed(text)
+  letters_stay_together(text, at, tokens.key)
+  prove visible_capitals(whole) == visible_capitals(whole[..at]) + visible_capitals(whole[at..])
+  prove appears_at(squeezed_form(text), tokens.key, visible_capitals(whole[..at]).size)
 }

@@ -37,6 +37,17 @@ pub spec fn narrow_code(code: Int) -> Int {
 }
 
 pub spec fn narrow_byte(text: [u8], at: Int) -> u8 {
+  opaque
+
+  claim if not 0 <= at < text.size {
+    result == 0
+  } else if result != text[at] {
+    '0' <= result <= 'z'
+      and text[at] is 0xe3 | 0xef
+      and is_continuation_byte(text, at + 1)
+      and is_continuation_byte(text, at + 2)
+  }
+
   byte = text.get(at) else return 0
   if utf8_whole(text, at) and narrow_code(utf8_point(text, at)) < 128 {
     u8(narrow_code(utf8_point(text, at)))
@@ -47,5 +58,31 @@ pub spec fn narrow_byte(text: [u8], at: Int) -> u8 {
 
 // The text, with the first byte of each full-width form replaced by its ASCII form.
 pub spec fn narrowed(text: [u8]) -> [u8] {
+  opaque
+
+  claim result.size == text.size
+  claim every at in 0..text.size { result[at] == narrow_byte(text, at) }
+
   range_list(0, text.size).map(at => narrow_byte(text, at))
+}
+
+// A part of a text reads as it does in the whole, unless its end cuts a full-width form short.
+pub proof fn part_reads_alike(text: [u8], start: Int, end: Int) {
+  require 0 <= start <= end <= text.size
+
+  claim every at in 0..end - start {
+    narrow_byte(text[start..end], at)
+      == if start + at + 3 <= end { narrow_byte(text, start + at) } else { text[start + at] }
+  }
+}
+
+pub proof fn narrowed_joins(before: [u8], after: [u8]) {
+  require not is_continuation_byte(after, 0)
+
+  claim narrowed(before + after) == narrowed(before) + narrowed(after)
+  claim every at in 0..before.size { narrow_byte(before + after, at) == narrow_byte(before, at) }
+  claim narrow_byte(before + after, before.size) == narrow_byte(after, 0)
+
+  part_reads_alike(before + after, 0, before.size)
+  part_reads_alike(before + after, before.size, before.size + after.size)
 }

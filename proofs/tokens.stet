@@ -7,9 +7,64 @@ pub proof fn token_is_a_piece(tokens: Tokens, before: [u8], token: [u8], after: 
 
   claim pieces_of(before + token + after) == pieces_of(before) + [token] + pieces_of(after)
 
-  prove every at in 1..token.size - 1 { token[at] != '[' and token[at] != ']' }
-
+  token_comes_first(tokens, token, after)
   bracket_starts_a_piece(before, token + after)
+}
+
+pub proof fn token_comes_first(tokens: Tokens, token: [u8], after: [u8]) {
+  require tokens.has_form(token), ends_with_bracket(token)
+
+  claim first_piece_size(token + after) == token.size and narrow_byte(token + after, 0) == '['
+
+  last = token.size - if token.ends_with("]") { 1 } else { 3 }
+  prove closes_at(token, last, token.size)
+  prove every at in 1..last { narrow_byte(token, at) is not '[' | ']' } by {
+    no_bracket_inside(tokens, token, at, last)
+  }
+
+  widths.part_reads_alike(token + after, 0, token.size)
+  prove every at in 0..token.size { narrow_byte(token + after, at) == narrow_byte(token, at) }
+  prove closes_at(token + after, last, token.size)
+  prove is_first_piece(token + after, token.size)
+}
+
+proof fn no_bracket_inside(tokens: Tokens, token: [u8], at: Int, last: Int) {
+  require tokens.has_form(token), 0 < at < last, narrow_byte(token, last) == ']'
+
+  claim narrow_byte(token, at) is not '[' | ']'
+
+  whole = narrowed(token)
+  if whole[at] is '[' | ']' {
+    before = visible_capitals(whole[..at])
+    after = visible_capitals(whole[at + 1..])
+    prove visible_capitals(whole) == before + [whole[at]] + after
+    prove whole[..at][0] == '[' and whole[at + 1..][last - at - 1] == ']'
+    prove before.size > 0 and after.size > 0
+    prove squeezed_form(token)[before.size] == whole[at]
+  }
+}
+
+pub proof fn piece_is_whole(text: Str) {
+  claim text.is_boundary(first_piece_size(text))
+
+  prove is_utf8(text)
+}
+
+proof fn letters_stay_together(text: [u8], at: Int, letters: [u8]) {
+  require 0 <= at <= text.size, has_letters_at(text, at, letters)
+  require every letter in letters { 'A' <= letter <= 'Z' }
+  decreases letters.size
+
+  claim appears_at(visible_capitals(narrowed(text)[at..]), letters, 0)
+
+  if letters.size > 0 {
+    whole = narrowed(text)
+    next = at + utf8_width(text[at])
+    letters_stay_together(text, next, letters[1..])
+    prove visible_capitals(whole[at + 1..next]).is_empty()
+    prove whole[at..] == [whole[at]] + whole[at + 1..next] + whole[next..]
+    prove visible_capitals(whole[at..]) == [letters[0]] + visible_capitals(whole[next..])
+  }
 }
 
 pub proof fn issued_has_form(tokens: Tokens, token: [u8], index: Size) {
@@ -26,6 +81,8 @@ proof fn bracket_starts_a_piece(before: [u8], rest: [u8]) {
 
   if before.size > 0 {
     size = first_piece_size(before)
+    widths.narrowed_joins(before, rest)
+    prove is_first_piece(before + rest, size)
     bracket_starts_a_piece(before[size..], rest)
   }
 }
