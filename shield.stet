@@ -10,6 +10,7 @@ import ./marks { Slot, gap_end }
 import ./patterns
 import ./problems
 import ./tokens { Reading, Tokens, piece_size, pieces_of }
+import ./widths
 
 pub type Span = marks.Span
 pub type Mark = marks.Mark

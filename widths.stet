@@ -66,6 +66,12 @@ pub spec fn narrowed(text: [u8]) -> [u8] {
   range_list(0, text.size).map(at => narrow_byte(text, at))
 }
 
+pub spec fn differ_only_in_width(a: [u8], b: [u8]) -> Bool {
+  is_utf8(a) and is_utf8(b) and narrow_codes(a) == narrow_codes(b)
+}
+
+pub spec fn narrow_codes(text: [u8]) -> [Int] { utf8_chars(text).map(code => narrow_code(code)) }
+
 // A part of a text reads as it does in the whole, unless its end cuts a full-width form short.
 pub proof fn part_reads_alike(text: [u8], start: Int, end: Int) {
   require 0 <= start <= end <= text.size

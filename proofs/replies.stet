@@ -22,6 +22,31 @@ pub proof fn token_is_restored(
   splits_at_token(shielded, before, token, after, index)
 }
 
+// A token in any mix of widths comes back as the same span as it would in ASCII, and the prose on
+// each side of it is kept byte for byte.
+pub proof fn wide_token_is_restored(
+  shielded: Shielded,
+  reply: Str,
+  before: [u8],
+  wide: [u8],
+  after: [u8],
+  ascii: [u8],
+  index: Size,
+) {
+  require shielded.is_whole_token(ascii, index), widths.differ_only_in_width(wide, ascii)
+  require reply.bytes == before + wide + after
+  require shielded.tokens.avoids(before), shielded.tokens.avoids(after)
+
+  claim if shielded.restore(reply) returns restored {
+    restored.text == before + shielded.hidden(index) + after
+  }
+
+  tokens.width_is_ignored(shielded.tokens, wide, ascii)
+  splits_at_token(shielded, before, wide, after, index)
+  prose_is_kept(shielded, before)
+  prose_is_kept(shielded, after)
+}
+
 // Wherever an invented token is, it's reported.
 pub proof fn invented_is_reported(
   shielded: Shielded,

@@ -11,7 +11,7 @@ pub proof fn token_is_a_piece(tokens: Tokens, before: [u8], token: [u8], after: 
   bracket_starts_a_piece(before, token + after)
 }
 
-pub proof fn token_comes_first(tokens: Tokens, token: [u8], after: [u8]) {
+proof fn token_comes_first(tokens: Tokens, token: [u8], after: [u8]) {
   require tokens.has_form(token), ends_with_bracket(token)
 
   claim first_piece_size(token + after) == token.size and narrow_byte(token + after, 0) == '['
@@ -65,6 +65,58 @@ proof fn letters_stay_together(text: [u8], at: Int, letters: [u8]) {
     prove whole[at..] == [whole[at]] + whole[at + 1..next] + whole[next..]
     prove visible_capitals(whole[at..]) == [letters[0]] + visible_capitals(whole[next..])
   }
+}
+
+pub proof fn width_is_ignored(tokens: Tokens, a: [u8], b: [u8]) {
+  require widths.differ_only_in_width(a, b)
+
+  claim every index: Size { tokens.is_token(a, index) == tokens.is_token(b, index) }
+  claim tokens.is_invented(a) == tokens.is_invented(b)
+  claim tokens.starts_as_token(a) == tokens.starts_as_token(b)
+  claim ends_with_bracket(a) == ends_with_bracket(b)
+
+  codes_decide(a)
+  codes_decide(b)
+  prove squeezed_form(a) == squeezed_form(b)
+    and (narrow_byte(a, 0) == '[') == (narrow_byte(b, 0) == '[')
+  prove is_ascii_or_spaces(a) == is_ascii_or_spaces(b)
+}
+
+// Tokens are defined by bytes, but all that matters is which characters they count as.
+proof fn codes_decide(text: [u8]) {
+  spec codes = widths.narrow_codes(text)
+
+  require is_utf8(text)
+  decreases text.size
+
+  claim squeezed_form(text) == codes.flat_map(code => squeezed_code(code))
+  claim (narrow_byte(text, 0) == '[') == (codes.first() == '[')
+  claim ends_with_bracket(text) == (codes.last() == ']')
+  claim is_ascii_or_spaces(text)
+    == every code in codes { '!' <= code <= '~' or is_space_code(code) }
+
+  if text.size > 0 {
+    size = utf8_width(text[0])
+    utf8_rest(text)
+    codes_decide(text[size..])
+    widths.part_reads_alike(text, size, text.size)
+    code = narrow_code(utf8_point(text, 0))
+    prove codes == [code] + widths.narrow_codes(text[size..])
+    prove narrowed(text) == [narrow_byte(text, 0)] + text[1..size] + narrowed(text[size..])
+    prove visible_capitals(text[1..size]).is_empty()
+    prove visible_capitals([narrow_byte(text, 0)]) == squeezed_code(code)
+    prove squeezed_form(text) == squeezed_code(code) + squeezed_form(text[size..])
+    if size < text.size {
+      utf8_rest(text[size..])
+      prove ends_with_bracket(text) == ends_with_bracket(text[size..])
+    } else {
+      prove ends_with_bracket(text) == (code == ']')
+    }
+  }
+}
+
+spec fn squeezed_code(code: Int) -> [u8] {
+  if 0 <= code < 128 { visible_capitals([u8(code)]) } else { [] }
 }
 
 pub proof fn issued_has_form(tokens: Tokens, token: [u8], index: Size) {
