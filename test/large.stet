@@ -13,6 +13,16 @@ fn round_trip(name: Str, source: Str, mark_count: Int) {
   }
 }
 
+// The reply has no ASCII bracket, so a search for just those would run to its end each time.
+fn full_width_reply(count: Int) {
+  source = "【注意】ＯＳ２を<b>同期</b>。".repeat(count)
+  shielded = shield.protect(source, shield.find_marks(source, [:tags]))
+  restored = shielded.restore(shielded.text.replace("[ZQX", "［ＺｑＸ").replace("]", "】"))
+  if restored.text != source or restored.repaired.size != 2 * count or restored.problems != [] {
+    fail Mismatch { name: "a reply in full width" }
+  }
+}
+
 fn main() {
   line = "Get Acme from <a href=\"acme.html\" id='get'>this page</a>, and then run `make`.\n\n"
   round_trip("80 MB with four million spans", line.repeat(1_000_000), 3_000_000)
@@ -26,4 +36,6 @@ fn main() {
   round_trip("deep nesting", "<a>".repeat(count) + "</a>".repeat(count), count)
   round_trip("keys split by spans", "[Z<br>QXV1] [ZQ<br>XQ2] [zqx<br>x3]".repeat(count), 3 * count)
   round_trip("only brackets", "[]][".repeat(count), 0)
+  round_trip("only full-width brackets and keys", "【］】［ＺＱＸ".repeat(count), 0)
+  full_width_reply(2_000_000)
 }

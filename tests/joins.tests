@@ -14,6 +14,7 @@ type Fate =
   | absent
   | blank
   | reworded
+  | widened
   | moved(Pick, Pick)
   | reversed
   | dropped(Pick)
@@ -59,6 +60,7 @@ fn reply_to(sent: Split, index: Int, fate: Fate) -> Text? {
     :absent => return none
     :blank => return " \n"
     :reworded => {}
+    :widened => tokens = tokens.map(token => token.replace("[Z", "【Ｚ").replace("]", "］"))
     :moved(from, to) => if count > 0 {
       token = tokens.remove(from % count)
       tokens.insert(to % count, token)
