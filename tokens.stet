@@ -172,8 +172,6 @@ fn squeeze(text: Str) -> Text {
 
   var squeezed = ""
   for at in 0..text.size {
-    invariant squeezed == visible_capitals(narrowed(text)[..at])
-
     byte = narrow_at(text, at)
     if byte is '!'..='~' { squeezed.push(byte.upper_ascii()) }
   }
@@ -195,7 +193,6 @@ fn has_foreign_chars(piece: Str) -> Bool {
     invariant 0 <= at <= piece.size and _rest == piece.bytes[at..]
     invariant is_ascii_or_spaces(piece) == is_ascii_or_spaces(_rest)
 
-    prove utf8_whole(piece, at) and utf8_point(piece, at) == Int(char)
     prove visible.has(narrow_byte(piece, at)) == ('!' <= narrow_code(Int(char)) <= '~')
     if not visible.has(narrow_at(piece, at)) and not is_spacing(char) { return true }
     at += char.utf8_size()
@@ -373,7 +370,6 @@ pub proof fn spelling_is_squeezed(tokens: Tokens, index: Size) {
   claim squeezed_form(tokens.spelling(index)) == tokens.spelling(index)
   claim tokens.is_token(tokens.spelling(index), index)
 
-  number_reads_back(tokens.first + index, 0)
   plain_has_nothing_foreign(tokens.spelling(index))
 }
 
@@ -400,9 +396,7 @@ pub proof fn avoids_every_part(tokens: Tokens, text: [u8], start: Int, end: Int)
 
   whole = narrowed(text)
   part = narrowed(text[start..end])
-  widths.part_reads_alike(text, start, end)
   prove part == whole[start..cut] + text[cut..end]
-  prove visible_capitals(text[cut..end]).is_empty()
   prove visible_capitals(part) == visible_capitals(whole[start..cut])
   prove visible_capitals(whole)
     == visible_capitals(whole[..start])
@@ -418,5 +412,4 @@ proof fn key_in_any_form(tokens: Tokens, text: [u8], at: Int) {
   whole = narrowed(text)
   letters_stay_together(text, at, tokens.key)
   prove visible_capitals(whole) == visible_capitals(whole[..at]) + visible_capitals(whole[at..])
-  prove appears_at(squeezed_form(text), tokens.key, visible_capitals(whole[..at]).size)
 }

@@ -88,7 +88,4 @@ pub proof fn narrowed_joins(before: [u8], after: [u8]) {
   claim narrowed(before + after) == narrowed(before) + narrowed(after)
   claim every at in 0..before.size { narrow_byte(before + after, at) == narrow_byte(before, at) }
   claim narrow_byte(before + after, before.size) == narrow_byte(after, 0)
-
-  part_reads_alike(before + after, 0, before.size)
-  part_reads_alike(before + after, before.size, before.size + after.size)
 }

@@ -23,25 +23,12 @@ proof fn token_comes_first(tokens: Tokens, token: [u8], after: [u8]) {
   }
 
   widths.part_reads_alike(token + after, 0, token.size)
-  prove every at in 0..token.size { narrow_byte(token + after, at) == narrow_byte(token, at) }
-  prove closes_at(token + after, last, token.size)
-  prove is_first_piece(token + after, token.size)
 }
 
 proof fn no_bracket_inside(tokens: Tokens, token: [u8], at: Int, last: Int) {
   require tokens.has_form(token), 0 < at < last, narrow_byte(token, last) == ']'
 
   claim narrow_byte(token, at) is not '[' | ']'
-
-  whole = narrowed(token)
-  if whole[at] is '[' | ']' {
-    before = visible_capitals(whole[..at])
-    after = visible_capitals(whole[at + 1..])
-    prove visible_capitals(whole) == before + [whole[at]] + after
-    prove whole[..at][0] == '[' and whole[at + 1..][last - at - 1] == ']'
-    prove before.size > 0 and after.size > 0
-    prove squeezed_form(token)[before.size] == whole[at]
-  }
 }
 
 pub proof fn piece_is_whole(text: Str) {
@@ -62,8 +49,6 @@ proof fn letters_stay_together(text: [u8], at: Int, letters: [u8]) {
     next = at + utf8_width(text[at])
     letters_stay_together(text, next, letters[1..])
     prove visible_capitals(whole[at + 1..next]).is_empty()
-    prove whole[at..] == [whole[at]] + whole[at + 1..next] + whole[next..]
-    prove visible_capitals(whole[at..]) == [letters[0]] + visible_capitals(whole[next..])
   }
 }
 
@@ -77,9 +62,6 @@ pub proof fn width_is_ignored(tokens: Tokens, a: [u8], b: [u8]) {
 
   codes_decide(a)
   codes_decide(b)
-  prove squeezed_form(a) == squeezed_form(b)
-    and (narrow_byte(a, 0) == '[') == (narrow_byte(b, 0) == '[')
-  prove is_ascii_or_spaces(a) == is_ascii_or_spaces(b)
 }
 
 // Tokens are defined by bytes, but all that matters is which characters they count as.
@@ -134,7 +116,6 @@ proof fn bracket_starts_a_piece(before: [u8], rest: [u8]) {
   if before.size > 0 {
     size = first_piece_size(before)
     widths.narrowed_joins(before, rest)
-    prove is_first_piece(before + rest, size)
     bracket_starts_a_piece(before[size..], rest)
   }
 }
