@@ -46,7 +46,20 @@ If you have a parser of your own, give `protect` your own marks, in any order: `
 The same text and marks always get the same tokens. So if the reply comes to another process, call `protect` again there.
 
 ## Restoring
-`restore` returns the `text`, its `problems`, and the spans whose tokens were `repaired`. A token is repaired if its case was changed, or if spaces were added inside it, including line breaks and no-break or zero-width spaces. Tokens may move. A token with any other damage is never guessed at: its span is reported as missing, unless another copy came back.
+`restore` returns the `text`, its `problems`, and the spans whose tokens were `repaired`. Tokens are sent in ASCII, and are repaired if they come back in any mix of these forms:
+
+| What changed | What's repaired | Example |
+|-|-|-|
+| Case | Either case | `[zqx1]` |
+| Spacing | Spaces added inside the token, including line breaks and no-break or zero-width spaces | `[ ZQX 1 ]` |
+| The opening bracket | `［` (U+FF3B) or `【` (U+3010) | `【ZQX1]` |
+| The closing bracket | `］` (U+FF3D) or `】` (U+3011). The two brackets needn't match | `［ZQX1】` |
+| A letter | Full-width, in either case (U+FF21 to U+FF3A, U+FF41 to U+FF5A) | `[ＺｑX1]` |
+| A digit | Full-width (U+FF10 to U+FF19) | `[ZQX１]` |
+
+No other bracket or digit is repaired, so `（ZQX1）`, `「ZQX1」` and `[ZQX①]` stay damaged. Everything but the restored tokens is kept as it came, and is never narrowed to ASCII.
+
+Tokens may move. A token with any other damage is never guessed at: its span is reported as missing, unless another copy came back.
 
 | Problem | What happened | What the text has |
 |-|-|-|
@@ -59,7 +72,7 @@ The same text and marks always get the same tokens. So if the reply comes to ano
 
 A span is a place in the original text, and `shielded.original(span)` is what's there. `at` is a byte offset in the restored text.
 
-If your text already has the letters ZQX, or would with its spans cut out, the tokens get a longer key. All the numbers in one text have the same width, so a token that loses a digit can't pass for another.
+If your text already has the letters ZQX, in ASCII or full width, or would with its spans cut out, the tokens get a longer key. All the numbers in one text have the same width, so a token that loses a digit can't pass for another.
 
 There's no limit on size. Protecting 80 MB of text with four million spans takes about a second, and so does restoring it. `find_marks` slows down in step with the number of patterns that begin with the same byte: 10,000 Chinese phrases take about a second for each megabyte.
 
@@ -104,9 +117,9 @@ Splitting 80 MB into a million parts, checking each and joining them takes about
 ## Limits
 - **A sentence's end is a simple guess.** A part can end in the middle of `Dr. Lee`.
 - **No space is added between parts.** If `你好。再见了朋友们` is sent in three parts, the replies `"Hello. "`, `"Bye"` and `"all"` join to `Hello. Byeall`.
-- **Only changed case and added spaces are repaired.** A token that lost a bracket or a digit isn't restored, even if its span is the only one that's missing.
+- **Only changed case, added spaces and the full-width forms above are repaired.** A token that lost a bracket or a digit isn't restored, even if its span is the only one that's missing.
 - **A space that's added outside a token's brackets is kept,** since the translation may need it. So `[ZQX1] bold [ZQX2]` gives `<b> bold </b>`, with no problems.
-- **The search for a token's remains can miss some, and can raise a false alarm.** An extra `Z QX9]` or `[ZX2]` stays in the text unreported, while the prose `[Z轴与Q值和X轴]` in a reply is reported as garbled.
+- **The search for a token's remains can miss some, and can raise a false alarm.** An extra `Z QX9]` or `[ZX2]` stays in the text unreported, while the prose `[Z轴与Q值和X轴]` or `【Z轴与Q值和X轴】` in a reply is reported as garbled.
 - **A pair with a repeated tag isn't checked for crossing.** `<a><b></a></b><a></a>` is only reported as repeated, so if you accept repeats, you may get crossed tags.
 - **A pair may leave its parent, or move into another pair.** `<ul><li></li></ul>` can come back as `<li><ul></ul></li>`, with no problems.
 - **Every copy of a repeated token is restored.** A 60 KB reply that repeats the token of a 100 KB span grows to 1 GB, even in `join`, which then discards it. So limit the size of a reply that you don't trust.
@@ -114,21 +127,22 @@ Splitting 80 MB into a million parts, checking each and joining them takes about
 - **Letters without case don't make a word.** A phrase is part of a longer word only where a digit or a letter that has case meets another. So a name is found in Chinese text, which has no spaces, but `שלומי` is also found inside `שלומית`.
 
 ## What's proved
-Here a space is any of Unicode's white space or invisible (default ignorable) characters. To see the claims, run `stet prove --list-claims`.
+Here a space is any of Unicode's white space or invisible (default ignorable) characters. A change of width swaps an ASCII letter, digit or square bracket for one of the forms listed under Restoring. To see the claims, run `stet prove --list-claims`.
 
 `protect`, for any text and marks:
 - It refuses your marks exactly if a span is empty, is out of range, splits a character or overlaps another, or if a pair is reversed or crosses another. The `MarkError` names spans that do have that fault.
 - It swaps each span that you marked for one token, changes nothing else, and pairs just the spans that you paired.
-- The tokens' key is nowhere in the original, in any case or spacing. Nor is it in the original with its spans cut out, so dropping or moving tokens can't make your text spell one.
+- The tokens' key is nowhere in the original, in any case, spacing or width. Nor is it in the original with its spans cut out, so dropping or moving tokens can't make your text spell one.
 - No two tokens are spelled alike, and they're all the same length.
 
 `restore`, for any reply:
 - An untouched text gives exactly the original, with no problems and no repairs.
-- Wherever a token is, it's replaced by its own span, even if its case was changed or spaces were added inside it. Nothing else is taken for a token or changed. `repaired` lists just the tokens that weren't spelled as they were sent.
+- Wherever a token is, it's replaced by its own span, even if its case or width was changed or spaces were added inside it. Nothing else is taken for a token or changed. `repaired` lists just the tokens that weren't spelled as they were sent.
+- A token in any mix of widths comes back as the same span as it would in ASCII, and full-width prose is kept as it came.
 - Each missing, repeated or invented token is reported, and so is each closing tag that lands before its opener. If every token came back once and some pairs cross, a crossing is reported.
 - Each `:missing`, `:repeated`, `:closer_first` or `:crossed` that's listed really happened, to the spans that it names.
-- A token that can't be read is reported as garbled if it still begins with its bracket and its key. So is the key when it's loose in the text, with no spaces inside it.
-- There are no problems exactly if each token came back once, each pair opens before it closes, no two pairs cross, and nothing is invented or garbled. Text never draws a complaint unless its visible ASCII characters spell the key, in any case. No stretch of your own unmarked text does.
+- A token that can't be read is reported as garbled if it still begins with its bracket and its key. So is the key when it's loose in the text, with no spaces inside it. Both hold in any case and width.
+- There are no problems exactly if each token came back once, each pair opens before it closes, no two pairs cross, and nothing is invented or garbled. Text never draws a complaint unless its visible ASCII characters spell the key, in any case, with each listed form counted as ASCII. No stretch of your own unmarked text does.
 
 `split`, for any text, marks and limit:
 - It refuses the limit exactly if it's below 1, or if a token or a character of the shielded text won't fit.
@@ -152,12 +166,13 @@ The proofs are in proofs/ and beside the code. They assume what Stet's standard 
 ## What's only tested
 - That when a reply has problems, each `:invented` or `:garbled` that's listed is real, and that no problem is listed twice.
 - That a crossing is still listed when other tokens are missing or repeated.
-- That no character outside ASCII turns into a letter of the key when its case is changed.
+- That a reply in any mix of widths has exactly the list of problems that it would in ASCII, at the matching offsets.
+- That no other character turns into a letter of the key, in either width, when its case is changed.
 - Which of the places that fit a part ends at, and that a stretch of only tokens and blanks isn't a part. A slow model of the rules checks both.
 - Which problems `check` lists when a part's own tokens are missing, repeated or misplaced, and that `join` lists the same ones.
 - The wording of the failures, the numbers in a `LimitTooSmall` or a `WrongReplyCount`, and `describe`.
 - `find_marks`, including which tags it pairs, that `protect` accepts what it finds, and that it doesn't panic. That goes for keeping comments, scripts and styles whole too. Just two parts are proved: there are no pairs without `:tags`, and remembering the searches that failed never changes where a tag, comment, script or style ends.
-- Speed. test/large.stet runs 80 MB, test/many_parts.stet runs a million parts, and both run texts that are built to be slow.
+- Speed. test/large.stet runs 80 MB and a reply with four million full-width tokens, and test/many_parts.stet runs a million parts. Both run texts that are built to be slow.
 
 ## What's checked at run time
 `original` and `describe` check that the span you give them fits the text, and panic if it doesn't. `check` panics if there's no part with that index.
