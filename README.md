@@ -93,7 +93,7 @@ for _ in 0..3 {
   joined = split.join(replies)
 }
 
-Console.print(joined.text) // Its markup is whole, even if some parts never came back sound.
+Console.print(joined.text) // It has each of your spans once, even if some parts never came back sound.
 ```
 
 demo/retry.stet runs such a loop.
@@ -127,7 +127,13 @@ Splitting 80 MB into a million parts, checking each and joining them takes about
 - **Letters without case don't make a word.** A phrase is part of a longer word only where a digit or a letter that has case meets another. So a name is found in Chinese text, which has no spaces, but `שלומי` is also found inside `שלומית`.
 
 ## What's proved
-Here a space is any of Unicode's white space or invisible (default ignorable) characters. A change of width swaps an ASCII letter, digit or square bracket for one of the forms listed under Restoring. To see the claims, run `stet prove --list-claims`.
+These rules are about the spans and pairs that you give `protect`. Finding them is only tested, and tags that aren't marked as a pair may come back in any order. For example, `:tags` doesn't pair the `<i>` and `</i>` of `<b><i></b></i>`. A reply is only checked for its tokens, so one that drops your words, or adds markup of its own, can have no problems.
+
+In the rules:
+- The *key* is the letters in a token, usually `ZQX`.
+- A *space* is any of Unicode's white space or invisible (default ignorable) characters.
+- A *blank* is only an ASCII space, tab, carriage return or line feed. So a reply of one full-width space isn't blank.
+- A change of *width* swaps an ASCII letter, digit or square bracket for one of the forms listed under Restoring.
 
 `protect`, for any text and marks:
 - It refuses your marks exactly if a span is empty, is out of range, splits a character or overlaps another, or if a pair is reversed or crosses another. The `MarkError` names spans that do have that fault.
@@ -139,10 +145,11 @@ Here a space is any of Unicode's white space or invisible (default ignorable) ch
 - An untouched text gives exactly the original, with no problems and no repairs.
 - Wherever a token is, it's replaced by its own span, even if its case or width was changed or spaces were added inside it. Nothing else is taken for a token or changed. `repaired` lists just the tokens that weren't spelled as they were sent.
 - A token in any mix of widths comes back as the same span as it would in ASCII, and full-width prose is kept as it came.
-- Each missing, repeated or invented token is reported, and so is each closing tag that lands before its opener. If every token came back once and some pairs cross, a crossing is reported.
+- Each missing, repeated or invented token is reported, and so is each pair whose closing tag lands before its opener. If every token came back once and some pairs cross, a crossing is reported.
 - Each `:missing`, `:repeated`, `:closer_first` or `:crossed` that's listed really happened, to the spans that it names.
 - A token that can't be read is reported as garbled if it still begins with its bracket and its key. So is the key when it's loose in the text, with no spaces inside it. Both hold in any case and width.
-- There are no problems exactly if each token came back once, each pair opens before it closes, no two pairs cross, and nothing is invented or garbled. Text never draws a complaint unless its visible ASCII characters spell the key, in any case, with each listed form counted as ASCII. No stretch of your own unmarked text does.
+- There are no problems exactly if each token came back once, each pair opens before it closes, no two pairs cross, and nothing is invented or garbled.
+- The prose between tokens can't spoil a good reply unless it spells the key, in any case or width. Spaces and other characters outside visible ASCII are skipped, so `Z轴Q值X` spells it. No stretch of your own unmarked text does.
 
 `split`, for any text, marks and limit:
 - It refuses the limit exactly if it's below 1, or if a token or a character of the shielded text won't fit.
@@ -151,17 +158,17 @@ Here a space is any of Unicode's white space or invisible (default ignorable) ch
 
 `check`, for any reply:
 - Each of the part's own tokens is replaced by its span, and nothing else is changed. Any other token is reported as invented. An untouched part gives exactly its range of the original, with no problems and no repairs.
-- There are no problems exactly if nothing is invented or garbled, and the whole text would have each token once, with its pairs opening first and nesting, if the rest came back untouched.
+- There are no problems exactly if each of the part's tokens came back once, each pair opens before it closes, no two pairs cross, and nothing is invented or garbled. Pairs are judged as if the other parts came back untouched.
 
 `join`, for any replies:
 - It refuses them exactly if their number is wrong.
 - The text is the original, with each kept part swapped for its restored reply. It has each of your spans restored exactly once, and every pair opens before it closes and nests.
-- A part is kept exactly if its own reply isn't absent or blank and has no problems, so no other part's reply matters. The rest are listed in order, either as unanswered with no problems, or with at least one.
+- A part is kept exactly if its own reply isn't absent or blank and has no problems, so no other part's reply matters. The other parts are listed in order: as unanswered if the reply is absent or blank, and otherwise with at least one problem.
 - If each part comes back untouched or not at all, you get exactly your original, and only those that didn't come back are listed.
 
-None of these five calls panics or runs forever, as long as there's enough memory.
+None of these five calls panics or runs forever, as long as there's enough memory and `check` is given the index of a part.
 
-The proofs are in proofs/ and beside the code. They assume what Stet's standard library and its `unicode` package claim. They can't cover a service that writes a token's exact form by itself, since nothing tells that from the token.
+To see the claims, run `stet prove --list-claims`. The proofs are in proofs/ and beside the code. They assume what Stet's standard library and its `unicode` package claim. They can't cover a service that writes a token's exact form by itself, since nothing tells that from the token.
 
 ## What's only tested
 - That when a reply has problems, each `:invented` or `:garbled` that's listed is real, and that no problem is listed twice.
@@ -171,7 +178,7 @@ The proofs are in proofs/ and beside the code. They assume what Stet's standard 
 - Which of the places that fit a part ends at, and that a stretch of only tokens and blanks isn't a part. A slow model of the rules checks both.
 - Which problems `check` lists when a part's own tokens are missing, repeated or misplaced, and that `join` lists the same ones.
 - The wording of the failures, the numbers in a `LimitTooSmall` or a `WrongReplyCount`, and `describe`.
-- `find_marks`, including which tags it pairs, that `protect` accepts what it finds, and that it doesn't panic. That goes for keeping comments, scripts and styles whole too. Just two parts are proved: there are no pairs without `:tags`, and remembering the searches that failed never changes where a tag, comment, script or style ends.
+- `find_marks`, including which tags it pairs, that `protect` accepts what it finds, and that it doesn't panic. That goes for keeping comments, scripts and styles whole too. Just two things are proved: there are no pairs without `:tags`, and the shortcuts that keep it fast on unclosed markup never change where a tag, comment, script or style ends.
 - Speed. test/large.stet runs 80 MB and a reply with four million full-width tokens, and test/many_parts.stet runs a million parts. Both run texts that are built to be slow.
 
 ## What's checked at run time
