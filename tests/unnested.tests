@@ -1,5 +1,5 @@
 // Moves the tags of texts whose own tags don't nest. It uses only what a caller can.
-import shield { Fallback, Joined, Problem, Restored, Shielded, Span }
+import shield { Fallback, Joined, Mark, Problem, Restored, Shielded, Span }
 
 fn span(start: Int, end: Int) -> Span { Span { start, end } }
 
@@ -35,4 +35,140 @@ test "a leftover closing tag belongs to the nearest opening tag of its name, in 
 test "it doesn't belong to a later tag, or to one that closes itself" {
   expect shielded("</i>x<i>").restore("[ZQX1]x[ZQX2]").problems == []
   expect shielded("<i/>x</i>").restore("[ZQX2]x[ZQX1]").problems == []
+}
+
+type Name = a | b | c
+type Kind = opening | closing | self_closing
+type Rank = Int where 0 <= it < 20
+
+// In a reply, the tags are in the order of their ranks.
+data Tag { name: Name, kind: Kind, is_upper: Bool, rank: Rank }
+
+// With two more, every token has one digit.
+type Inside = List<Tag> where it.size <= 4
+type After = List<Tag> where it.size <= 3
+
+// Each pair or leftover is the indexes of an opening tag and of the closing tag that belongs to it.
+data Sample {
+  source: Text,
+  spans: List<Span>,
+  pairs: List<(Int, Int)>,
+  leftovers: List<(Int, Int)>,
+}
+
+// A slow model of which tags belong together, written from the rules' words.
+fn sample_of(tags: [Tag]) -> Sample {
+  var source = "", spans = List<Span>(), pairs = List<(Int, Int)>(), open = List<Int>()
+  for index, tag in tags {
+    name: Text = if tag.is_upper { tag.name.name.upper_ascii() } else { tag.name.name }
+    text = match tag.kind {
+      :opening => "<{name}>"
+      :closing => "</{name}>"
+      :self_closing => "<{name}/>"
+    }
+
+    spans.push(span(source.size, source.size + text.size))
+    source.add("{text}x.")
+    if tag.kind == :opening { open.push(index) }
+    if tag.kind == :closing
+        and open.find_last_where(at => tags[at].name == tag.name) is some(depth) {
+      pairs.push((open[depth], index))
+      open.truncate(depth)
+    }
+  }
+
+  var leftovers = List<(Int, Int)>()
+  for closer, tag in tags {
+    for opener in reverse 0..closer {
+      if (pairs + leftovers).any(((a, b)) => a == opener or b == closer) { continue }
+      if tag.kind == :closing and tags[opener].kind == :opening and tags[opener].name == tag.name {
+        leftovers.push((opener, closer))
+      }
+    }
+  }
+
+  Sample { source, spans, pairs, leftovers }
+}
+
+fn token(index: Int) -> Text { "[ZQX{index + 1}]" }
+
+// `order` has the index of each of the text's tags, in the order that they landed.
+fn Sample.expect_problems(self, order: [Int], problems: [Problem]) {
+  early = (@pairs + @leftovers)
+    .filter(((opener, closer)) => are_in_order(order, [closer, opener]))
+    .map(((opener, closer)) => Problem.closer_first(@spans[opener], @spans[closer]))
+  others = problems.filter(problem => problem is not :crossed(_, _))
+  expect others.size == early.size and early.all(problem => others.has(problem))
+
+  var real = List<Problem>()
+  for (a, a_end) in @pairs {
+    for (b, b_end) in @pairs {
+      if are_in_order(order, [a, b, a_end, b_end]) { real.push(:crossed(@spans[a], @spans[b])) }
+    }
+  }
+
+  crossed = problems.filter(problem => problem is :crossed(_, _))
+  expect crossed.is_empty() == real.is_empty() and crossed.all(problem => real.has(problem))
+}
+
+fn are_in_order(order: [Int], wanted: [Int]) -> Bool {
+  order.filter(index => wanted.has(index)) == wanted
+}
+
+fn expect_as_in_model(tags: [Tag], limit: Int) {
+  sample = sample_of(tags)
+  sent = shielded(sample.source)
+  expect sent.restore(sent.text) == Restored { text: sample.source, problems: [], repaired: [] }
+
+  all = List.filled_by(tags.size, index => index)
+  order = all.sorted_by(index => tags[index].rank)
+  sample.expect_problems(order, sent.restore(order.map(token).join("y")).problems)
+
+  split = sent.split(limit)
+  for at, part in split.parts {
+    own = order.filter(index => part.text.contains(token(index)))
+    first = own.min() else continue
+    sample.expect_problems(
+      all[..first] + own[..] + all[first + own.size..],
+      split.check(at, own.map(token).join("y")).problems,
+    )
+  }
+
+  // The parts are the ones that the text would have if the leftover tags were unrelated.
+  unpaired = all.filter(index => not sample.pairs.any(((a, b)) => a == index or b == index))
+  marks = sample.pairs.map(((a, b)) => Mark.pair(sample.spans[a], sample.spans[b]))
+    + unpaired.map(index => Mark.single(sample.spans[index]))
+  expect split.parts.map(part => part.text)
+    == shield.protect(sample.source, marks).split(limit).parts.map(part => part.text)
+}
+
+type Limit = Int where 6 <= it <= 70
+
+// The </a> leaves over whatever is still open inside its pair.
+test "however tags are tangled and moved, just the closers that land first are reported" (
+  inside: Inside,
+  after: After,
+  ranks: (Rank, Rank),
+  limit: Limit,
+) {
+  opener = Tag { name: :a, kind: :opening, is_upper: false, rank: ranks.0 }
+  closer = Tag { ..opener, kind: :closing, rank: ranks.1 }
+  expect_as_in_model([opener] + inside + [closer] + after, limit)
+}
+
+test "so they are for every text of six tags with two names, if the reply reverses them" {
+  limit = each(20, 33)
+  for code in 0..4.pow(6) {
+    tags = List.filled_by(6, at => {
+      digit = code / 4.pow(at) % 4
+      Tag {
+        name: Name.all[digit / 2],
+        kind: Kind.all[digit % 2],
+        is_upper: at % 3 == 0,
+        rank: 6 - at,
+      }
+    })
+
+    expect_as_in_model(tags, limit)
+  }
 }
