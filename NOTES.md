@@ -11,7 +11,8 @@ None.
    letters, digits and the brackets `［］【】`, it comes back as the same span as it would in ASCII.
 4. A damaged token never comes back as a span unless that's the only one it can stand for.
 5. I'm told of every token that's missing, repeated or invented.
-6. I'm always told if a closing tag lands before its opener, or if my pairs no longer nest.
+6. I'm always told if a closing tag lands before its opener, or if my pairs no longer nest. With
+   `:tags`, I'm told of such a closing tag even if my original's tags don't nest.
 7. Tokens may move. If they all come back once and still nest, nothing is reported as a problem.
 8. With `:tags`, no part of a closed comment, script or style is sent out, unless an earlier match
    covers its start.
@@ -27,6 +28,7 @@ None.
 15. The full-width prose of a reply is kept as it came, and is never narrowed to ASCII.
 
 For a part's reply, rules 3 to 7 are about that part's own tokens. Any other token is invented.
+A loose pair has to open before it closes, but needn't nest.
 
 ## Other rules
 - Marks that overlap are refused and not merged, and so are empty ones, and pairs that don't nest in
@@ -43,9 +45,8 @@ For a part's reply, rules 3 to 7 are about that part's own tokens. Any other tok
 - When a phrase is looked for, an accent that's written as a character of its own counts as part of
   its letter, and a phrase never ends between two accents.
 - A pattern with an empty text matches nothing, and nor does a delimiter that's never closed.
-- The `:tags` pattern pairs a closing tag with the nearest open tag of its name, in any case. A tag
-  that's left without a partner is protected alone. Prose that has a tag's form, as in
-  `a<b and c>d`, is taken for one.
+- With `:tags`, a tag that's left without a partner, even a loose one, is protected alone. `</i/>`
+  is a closing tag, and not one that closes itself.
 - A script's or a style's closing tag has to be finished, like any other tag. So `</script x="y">`
   ends a script, and a `</script` that meets another `<` before its `>` doesn't.
 - A slash that touches an unquoted value is part of the value, as in HTML. So `<a href=/docs/>` and

@@ -34,6 +34,8 @@ demo/main.stet also shows a reply that went wrong. Build it with `stet build dem
 | `:tags` | HTML or XML tags whose names begin with an ASCII letter. An opening tag and its closing tag make a pair, and the text between them is still sent. A comment, a script or a style is one single span |
 
 With `:tags`:
+- A closing tag pairs with the nearest open tag of its name, in any case. Tags that are still open between the two are left over, so these pairs always nest.
+- Of the tags left over, from left to right, each closing tag makes a *loose pair* with the nearest earlier opening tag of its name that isn't taken yet, as `<i>` and `</i>` do in `<b><i>x</b></i>`. A tag that closes itself is neither. If a loose pair's closer lands first, that's reported as for any pair. But it never counts in a crossing, and doesn't change where parts end.
 - A comment runs from `<!--` through the next `-->`. As in HTML, `<!-->` and `<!--->` are whole comments.
 - A script or a style runs from an opening tag whose whole name is `script` or `style` through the first closing tag of that name, both in any case. Quotes, comments and other tags between the two mean nothing.
 - A tag inside any of those never pairs with anything.
@@ -41,7 +43,7 @@ With `:tags`:
 
 Declarations, such as `<!DOCTYPE html>` and `<?xml …?>`, and the markers `<![CDATA[` and `]]>` are ordinary text, and are sent. Tags between those markers are found and paired like any others. To keep such a section whole, add `:between("<![CDATA[", "]]>")`.
 
-If you have a parser of your own, give `protect` your own marks, in any order: `:single(span)` or `:pair(opener, closer)`. A `shield.Span { start, end }` counts bytes, and leaves out `end`. `protect` fails with a `MarkError` if a span is empty, is out of range, splits a character or overlaps another, or if the pairs don't nest.
+If you have a parser of your own, give `protect` your own marks, in any order: `:single(span)`, `:pair(opener, closer)` or `:loose_pair(opener, closer)`. A `shield.Span { start, end }` counts bytes, and leaves out `end`. `protect` fails with a `MarkError` if a span is empty, is out of range, splits a character or overlaps another, if a pair is reversed, or if two pairs cross and neither is loose.
 
 The same text and marks always get the same tokens. So if the reply comes to another process, call `protect` again there.
 
@@ -101,7 +103,7 @@ demo/retry.stet runs such a loop.
 **`shielded.split(limit)`** returns the `parts` in order. Each has the `text` to send, with the whole text's tokens, and the `range` of the original that it stands for. The limit counts bytes of that text. It fails with `LimitTooSmall` if the limit is below 1, or if one of the tokens or characters won't fit. The same text, marks and limit always give the same parts.
 
 A blank is a space, tab, carriage return or line feed, and a part neither begins nor ends with one. A part takes all the rest if that fits. Otherwise it ends at the last place that fits, of the first of these kinds that has one:
-1. A sentence's end. That's after a `.`, `!` or `?` and the closing tags that directly follow it, if a blank or a token comes next. After `。`, `！` or `？`, anything may come next.
+1. A sentence's end. That's after a `.`, `!` or `?` and the closing tags that directly follow it, if a blank or a token comes next. Only the closer of a pair that isn't loose counts. After `。`, `！` or `？`, anything may come next.
 2. Before a run of blanks that has a line feed.
 3. Before any blank.
 4. Anywhere but inside a character or a token.
@@ -127,17 +129,18 @@ Splitting 80 MB into a million parts, checking each and joining them takes about
 - **Letters without case don't make a word.** A phrase is part of a longer word only where a digit or a letter that has case meets another. So a name is found in Chinese text, which has no spaces, but `שלומי` is also found inside `שלומית`.
 
 ## What's proved
-These rules are about the spans and pairs that you give `protect`. Finding them is only tested, and tags that aren't marked as a pair may come back in any order. For example, `:tags` doesn't pair the `<i>` and `</i>` of `<b><i></b></i>`. A reply is only checked for its tokens, so one that drops your words, or adds markup of its own, can have no problems.
+These rules are about the spans and pairs that you give `protect`. Finding them is only tested, and tags that aren't marked as a pair may come back in any order. A reply is only checked for its tokens, so one that drops your words, or adds markup of its own, can have no problems.
 
 In the rules:
 - The *key* is the letters in a token, usually `ZQX`.
+- A *pair* may be a loose one, except where pairs are said to cross or to nest.
 - A *space* is any of Unicode's white space or invisible (default ignorable) characters.
 - A *blank* is only an ASCII space, tab, carriage return or line feed. So a reply of one full-width space isn't blank.
 - A change of *width* swaps an ASCII letter, digit or square bracket for one of the forms listed under Restoring.
 
 `protect`, for any text and marks:
 - It refuses your marks exactly if a span is empty, is out of range, splits a character or overlaps another, or if a pair is reversed or crosses another. The `MarkError` names spans that do have that fault.
-- It swaps each span that you marked for one token, changes nothing else, and pairs just the spans that you paired.
+- It swaps each span that you marked for one token, changes nothing else, and pairs just the spans that you paired, loosely or not as you did.
 - The tokens' key is nowhere in the original, in any case, spacing or width. Nor is it in the original with its spans cut out, so dropping or moving tokens can't make your text spell one.
 - No two tokens are spelled alike, and they're all the same length.
 
@@ -178,7 +181,7 @@ To see the claims, run `stet prove --list-claims`. The proofs are in proofs/ and
 - Which of the places that fit a part ends at, and that a stretch of only tokens and blanks isn't a part. A slow model of the rules checks both.
 - Which problems `check` lists when a part's own tokens are missing, repeated or misplaced, and that `join` lists the same ones.
 - The wording of the failures, the numbers in a `LimitTooSmall` or a `WrongReplyCount`, and `describe`.
-- `find_marks`, including which tags it pairs, that `protect` accepts what it finds, and that it doesn't panic. That goes for keeping comments, scripts and styles whole too. Just two things are proved: there are no pairs without `:tags`, and the shortcuts that keep it fast on unclosed markup never change where a tag, comment, script or style ends.
+- `find_marks`, including which tags it pairs, loosely or not, that `protect` accepts what it finds, and that it doesn't panic. That goes for keeping comments, scripts and styles whole too. Just two things are proved: there are no pairs without `:tags`, and the shortcuts that keep it fast on unclosed markup never change where a tag, comment, script or style ends.
 - Speed. test/large.stet runs 80 MB and a reply with four million full-width tokens, and test/many_parts.stet runs a million parts. Both run texts that are built to be slow.
 
 ## What's checked at run time

@@ -47,7 +47,7 @@ fn Shielded.smallest_limit(self) -> Size {
 // what follows it is read again. But the next stretch then passes the old limit or ends at a worse
 // kind of place, so nothing is read more than a few times.
 fn Shielded.end_of_stretch(self, openers: [Size?], start: Place, limit: Int) -> Place {
-  proved require openers.size == @slots.size and @can_split_at(limit)
+  proved require marks.are_openers(openers, @slots) and @can_split_at(limit)
   proved require @is_place(start) and start.sent < @text.size and not blanks.has(@text[start.sent])
 
   claim @is_place(result) and is_before(start, result)
@@ -152,8 +152,9 @@ fn Shielded.is_at_token(self, place: Place) -> Bool {
   place.slot < @slots.size and @slots[place.slot].span.start == place.original
 }
 
+// A loose pair's closer doesn't count, so it has no say in where a sentence ends.
 fn Shielded.is_at_closer(self, openers: [Size?], place: Place) -> Bool {
-  @is_at_token(place) and openers[place.slot] is not none
+  @is_at_token(place) and openers[place.slot] is some(opener) and not @slots[opener].is_loose
 }
 
 // The claims are written in terms of these definitions.

@@ -131,6 +131,7 @@ spec fn are_involved(slots: [Slot], start: Int, end: Int, involved: [Size]) -> B
 spec fn is_renumbered(slots: [Slot], involved: [Size], few: [Slot]) -> Bool {
   few.size == involved.size and every at, index in involved {
     index < slots.size
+      and few[at].is_loose == slots[index].is_loose
       and if few[at].closer is some(closer) {
         closer < few.size and slots[index].closer == involved[closer]
       } else {

@@ -7,8 +7,9 @@ import ./nesting { Extent }
 // The bytes of a text from `start` up to but not including `end`.
 pub data Span { start: Int, end: Int }
 
-// A pair is an opening and a closing tag. The text between them isn't protected.
-pub type Mark = single(Span) | pair(Span, Span)
+// A pair is an opening and a closing tag. The text between them isn't protected. A loose pair has
+// to open before it closes, like any other, but it never counts in a crossing.
+pub type Mark = single(Span) | pair(Span, Span) | loose_pair(Span, Span)
 
 pub type MarkError =
   | empty(Span)
@@ -36,7 +37,7 @@ MarkError is Shown {
 }
 
 // A span that gets a token. If it opens a pair, `closer` is the index of the slot that closes it.
-pub data Slot { span: Span, closer: Size? = none }
+pub data Slot { span: Span, closer: Size? = none, is_loose: Bool = false }
 
 // Checks the marks, which may be in any order, and returns their spans in the order of the text.
 pub fn arrange(source: Str, marks: [Mark]) -> List<Slot> fails MarkError {
@@ -74,7 +75,7 @@ fn sorted_spans(marks: [Mark]) -> List<Span> {
   for mark in marks {
     match mark {
       :single(span) => spans.push(span)
-      :pair(opener, closer) => spans.extend([opener, closer])
+      :pair(opener, closer) | :loose_pair(opener, closer) => spans.extend([opener, closer])
     }
   }
 
@@ -91,9 +92,12 @@ fn link_pairs(sorted: [Span], marks: [Mark]) -> List<Slot> {
   for at, mark in marks {
     invariant has_same_pairs(slots, marks[..at])
 
-    :pair(opener, closer) = mark else continue
-    proof pair_is_among(sorted, marks, at)
-    slots[index_of(sorted, opener)].closer = index_of(sorted, closer)
+    if mark is :pair(opener, closer) | :loose_pair(opener, closer) {
+      proof pair_is_among(sorted, marks, at)
+      edit slot = slots[index_of(sorted, opener)]
+      slot.closer = index_of(sorted, closer)
+      slot.is_loose = mark is :loose_pair(_, _)
+    }
   }
 
   slots
@@ -125,18 +129,20 @@ fn check_pairs(slots: [Slot]) fails MarkError {
   for index, slot in slots {
     invariant nesting.is_in_order(extents) and every extent in extents { extent.from < index }
     invariant every extent in extents {
-      0 <= extent.from and slots[extent.from].closer == extent.to
+      0 <= extent.from
+        and slots[extent.from].closer == extent.to
+        and not slots[extent.from].is_loose
     }
 
     invariant every done in 0..index {
       if slots[done].closer is some(closer) {
-        done <= closer and extents.has(Extent { from: done, to: closer })
+        done <= closer and (slots[done].is_loose or extents.has(Extent { from: done, to: closer }))
       }
     }
 
     closer = slot.closer else continue
     if closer < index { fail :closer_first(slot.span, slots[closer].span) }
-    extents.push(Extent { from: index, to: closer })
+    if not slot.is_loose { extents.push(Extent { from: index, to: closer }) }
   }
 
   if nesting.crossings(extents).first() is some((a, b)) {
@@ -192,7 +198,7 @@ pub spec fn are_good(source: [u8], marks: [Mark]) -> Bool {
 pub spec fn is_fault_of(source: [u8], marks: [Mark], error: MarkError) -> Bool {
   match error {
     :closer_first(opener, closer) =>
-      marks.has(:pair(opener, closer)) and closer.start < opener.start
+      are_partners(marks, opener, closer) and closer.start < opener.start
     :crossed(outer, inner) => any first in marks {
       first is :pair(a, a_end) and a == outer and any second in marks {
         second is :pair(b, b_end) and b == inner and a.start < b.start < a_end.start < b_end.start
@@ -225,7 +231,10 @@ spec fn is_link_fault(slots: [Slot], error: MarkError) -> Bool {
     }
     :crossed(outer, inner) => any b in 0..slots.size {
       slots[b].span == inner and slots[b].closer is some(b_end) and any a in 0..b {
-        slots[a].span == outer and slots[a].closer is some(a_end) and b < a_end < b_end
+        slots[a].span == outer
+          and slots[a].closer is some(a_end)
+          and b < a_end < b_end
+          and must_nest(slots[a], slots[b])
       }
     }
     else => false
@@ -248,13 +257,15 @@ spec fn none_overlap(spans: [Span]) -> Bool {
   }
 }
 
-// Each pair opens before it closes, and no other opens inside it and closes outside.
+// Each pair opens before it closes. Loose ones aside, no other opens inside it and closes outside.
 spec fn pairs_nest(marks: [Mark]) -> Bool {
   every mark in marks {
     if mark is :pair(opener, closer) {
       opener.start < closer.start and every other in marks {
         not (other is :pair(from, to) and opener.start < from.start < closer.start < to.start)
       }
+    } else if mark is :loose_pair(opener, closer) {
+      opener.start < closer.start
     }
   }
 }
@@ -262,7 +273,7 @@ spec fn pairs_nest(marks: [Mark]) -> Bool {
 pub spec fn spans_of(marks: [Mark]) -> [Span] {
   marks.flat_map(mark => match mark {
     :single(span) => [span]
-    :pair(opener, closer) => [opener, closer]
+    :pair(opener, closer) | :loose_pair(opener, closer) => [opener, closer]
   })
 }
 
@@ -271,11 +282,18 @@ pub spec fn has_same_spans(slots: [Slot], marks: [Mark]) -> Bool {
   is_permutation(slots.map(slot => slot.span), spans_of(marks))
 }
 
-// Two slots are linked exactly if they were marked as a pair.
+// The two spans were marked as a pair of either kind.
+pub spec fn are_partners(marks: [Mark], opener: Span, closer: Span) -> Bool {
+  marks.has(:pair(opener, closer)) or marks.has(:loose_pair(opener, closer))
+}
+
+// Two slots are linked exactly if they were marked as a pair, and the link is of that pair's kind.
 pub spec fn has_same_pairs(slots: [Slot], marks: [Mark]) -> Bool {
   every slot in slots {
     (if slot.closer is some(closer) { closer < slots.size }) and every index, other in slots {
-      (slot.closer == index) == marks.has(:pair(slot.span, other.span))
+      (slot.closer == index and not slot.is_loose) == marks.has(:pair(slot.span, other.span))
+        and (slot.closer == index and slot.is_loose)
+          == marks.has(:loose_pair(slot.span, other.span))
     }
   }
 }
@@ -345,11 +363,16 @@ pub spec fn are_openers(openers: [Size?], slots: [Slot]) -> Bool {
   }
 }
 
+// The pairs that these two slots open aren't allowed to cross.
+pub spec fn must_nest(a: Slot, b: Slot) -> Bool { not a.is_loose and not b.is_loose }
+
 pub spec fn are_nested(slots: [Slot]) -> Bool {
   every inner, slot in slots {
     if slot.closer is some(closer) {
       inner <= closer and every outer in 0..inner {
-        not (slots[outer].closer is some(end) and inner < end < closer)
+        not (slots[outer].closer is some(end)
+          and inner < end < closer
+          and must_nest(slots[outer], slot))
       }
     }
   }

@@ -28,6 +28,14 @@ test "pairs have to be in order, and have to nest" {
   expect arrange("abcd", crossing) fails :crossed(Span { start: 0, .. }, Span { start: 1, .. })
 }
 
+test "a loose pair has to be in order too, but may cross any other" {
+  expect arrange("abcd", [:loose_pair(span(2, 3), span(0, 1))]) fails :closer_first(_, _)
+
+  other: Mark = each(:pair(span(0, 1), span(2, 3)), :loose_pair(span(0, 1), span(2, 3)))
+  expect arrange("abcd", [:loose_pair(span(1, 2), span(3, 4)), other])[1]
+    == Slot { span: span(1, 2), closer: 3, is_loose: true }
+}
+
 fn refusal(marks: [Mark]) -> Text {
   _ = arrange("abcdé", marks) catch e { return "{e}" }
   "accepted"

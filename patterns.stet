@@ -45,7 +45,7 @@ pub fn find(source: Str, patterns: [Pattern]) -> List<Mark> {
 
   found.append(tags.pair_up(found_tags))
   found.sort_by_int(mark => match mark {
-    :single(span) | :pair(span, _) => span.start
+    :single(span) | :pair(span, _) | :loose_pair(span, _) => span.start
   })
 
   found

@@ -1,8 +1,10 @@
-// Shows what's found as a list of texts, with a pair's two tags joined by an ellipsis.
+// Shows what's found as a list of texts, with a pair's two tags joined by an ellipsis, or by a
+// tilde if the pair is loose.
 fn found_in(source: Str, patterns: [Pattern]) -> List<Text> {
   find(source, patterns).map(mark => match mark {
     :single(span) => "{source[span.start..span.end]}"
     :pair(a, b) => "{source[a.start..a.end]}…{source[b.start..b.end]}"
+    :loose_pair(a, b) => "{source[a.start..a.end]}~{source[b.start..b.end]}"
   })
 }
 
@@ -99,7 +101,10 @@ test "tags are paired by name, in any case" {
 test "a tag with no partner stands alone" {
   expect found_in("<p>a<br><p/></p></p><hr>", [:tags])
     == ["<p>…</p>", "<br>", "<p/>", "</p>", "<hr>"]
-  expect found_in("<b><i></b></i>", [:tags]) == ["<b>…</b>", "<i>", "</i>"]
+}
+
+test "tags that are left over make loose pairs" {
+  expect found_in("<b><i></b></i>", [:tags]) == ["<b>…</b>", "<i>~</i>"]
 }
 
 test "a quoted value may hold brackets" {

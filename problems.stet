@@ -108,7 +108,7 @@ fn early_closers(slots: [Slot], order: [Size]) -> List<Problem> {
 }
 
 // Only pairs that came back once and in order take part. Any other has no clear extent, and is
-// reported for that.
+// reported for that. Loose pairs never take part.
 fn crossed_pairs(slots: [Slot], order: [Size], counts: [Size]) -> List<Problem> {
   proved require fits(slots, order) and is_tally(slots, order, counts)
 
@@ -126,13 +126,14 @@ fn whole_pairs(slots: [Slot], order: [Size], counts: [Size]) -> List<Extent> {
 
   claim nesting.is_in_order(result)
   claim every extent in result {
-    0 <= extent.from < extent.to < order.size and is_pair(slots, order, extent.from, extent.to)
+    0 <= extent.from < extent.to < order.size
+      and is_strict_pair(slots, order, extent.from, extent.to)
   }
 
   claim if has_each_once(slots, order) {
     every to in 0..order.size {
       every from in 0..to {
-        if is_pair(slots, order, from, to) { result.has(Extent { from, to }) }
+        if is_strict_pair(slots, order, from, to) { result.has(Extent { from, to }) }
       }
     }
   }
@@ -143,18 +144,21 @@ fn whole_pairs(slots: [Slot], order: [Size], counts: [Size]) -> List<Extent> {
     invariant every extent in extents {
       extent.from < at
         and 0 <= extent.from < extent.to < order.size
-        and is_pair(slots, order, extent.from, extent.to)
+        and is_strict_pair(slots, order, extent.from, extent.to)
     }
 
     invariant if has_each_once(slots, order) {
       every to in 0..order.size {
         every from in 0..at {
-          if from < to and is_pair(slots, order, from, to) { extents.has(Extent { from, to }) }
+          if from < to and is_strict_pair(slots, order, from, to) {
+            extents.has(Extent { from, to })
+          }
         }
       }
     }
 
     closer = slots[index].closer else continue
+    if slots[index].is_loose { continue }
     if counts[index] == 1 and counts[closer] == 1 and at < positions[closer] {
       extents.push(Extent { from: at, to: positions[closer] })
     }
@@ -228,7 +232,8 @@ pub spec fn is_real(slots: [Slot], order: [Size], problem: Problem) -> Bool {
     :crossed(outer, inner) => any a in 0..order.size {
       slots[order[a]].span == outer and any b in a + 1..order.size {
         slots[order[b]].span == inner and any c in b + 1..order.size {
-          is_pair(slots, order, a, c) and any d in c + 1..order.size { is_pair(slots, order, b, d) }
+          is_strict_pair(slots, order, a, c)
+            and any d in c + 1..order.size { is_strict_pair(slots, order, b, d) }
         }
       }
     }
@@ -258,19 +263,23 @@ spec fn is_pair(slots: [Slot], order: [Size], opener_at: Int, closer_at: Int) ->
   slots[order[opener_at]].closer == order[closer_at]
 }
 
+spec fn is_strict_pair(slots: [Slot], order: [Size], opener_at: Int, closer_at: Int) -> Bool {
+  is_pair(slots, order, opener_at, closer_at) and not slots[order[opener_at]].is_loose
+}
+
 pub spec fn opens_first(slots: [Slot], order: [Size]) -> Bool {
   every later in 0..order.size {
     every earlier in 0..later { not is_pair(slots, order, later, earlier) }
   }
 }
 
-// No four tokens are in the order <a> <b> </a> </b>.
+// No four tokens are in the order <a> <b> </a> </b>, unless one of the two pairs is loose.
 pub spec fn nests(slots: [Slot], order: [Size]) -> Bool {
   every d in 0..order.size {
     every c in 0..d {
       every b in 0..c {
         every a in 0..b {
-          not (is_pair(slots, order, a, c) and is_pair(slots, order, b, d))
+          not (is_strict_pair(slots, order, a, c) and is_strict_pair(slots, order, b, d))
         }
       }
     }

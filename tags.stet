@@ -173,12 +173,13 @@ fn step(source: [u8], at: Size) -> Size {
   start + 2 + (source[start + 1..].find(quote) else return source.size)
 }
 
-// Pairs each closing tag with the nearest open one of its name. Tags that are left open between the
-// two stand alone, like <br>, so the pairs always nest.
+// Pairs each closing tag with the nearest open one of its name. Tags that are still open between
+// the two are left over, like <br>, so these pairs always nest.
 pub fn pair_up(tags: [Tag]) -> List<Mark> {
   claim if tags.is_empty() { result.is_empty() }
 
   var found = List<Mark>(), open = List<Tag>(), open_counts = Map<Text, Int>()
+  var leftovers = List<Tag>()
   for tag in tags {
     if tag.kind == :opening {
       open.push(tag)
@@ -191,14 +192,40 @@ pub fn pair_up(tags: [Tag]) -> List<Mark> {
           break
         }
 
-        found.push(:single(opener.span))
+        leftovers.push(opener)
       }
+    } else {
+      leftovers.push(tag)
+    }
+  }
+
+  leftovers.append(open)
+  leftovers.sort_by_int(tag => tag.span.start)
+  found + pair_loosely(leftovers)
+}
+
+// Gives each closing tag the nearest earlier opening tag of its name that isn't taken, whatever
+// lies between the two. The other tags stand alone.
+fn pair_loosely(tags: [Tag]) -> List<Mark> {
+  claim if tags.is_empty() { result.is_empty() }
+
+  var found = List<Mark>(), open = Map<Text, List<Span>>()
+  for tag in tags {
+    edit namesakes = open.get_or_insert(tag.name, [])
+    if tag.kind == :opening {
+      namesakes.push(tag.span)
+    } else if tag.kind == :closing and namesakes.pop() is some(opener) {
+      found.push(:loose_pair(opener, tag.span))
     } else {
       found.push(:single(tag.span))
     }
   }
 
-  found + open.map(tag => Mark.single(tag.span))
+  for _, spans in open {
+    for span in spans { found.push(:single(span)) }
+  }
+
+  found
 }
 
 // The search for a tag's end, with nothing remembered.

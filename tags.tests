@@ -111,7 +111,26 @@ fn plain_marks(source: [u8]) -> List<Mark> {
     }
   }
 
-  found + open.map(((_, span)) => Mark.single(span))
+  with_loose_pairs(source, found + open.map(((_, span)) => Mark.single(span)))
+}
+
+// A slow model of what becomes of the tags that are left over.
+fn with_loose_pairs(source: [u8], take found: List<Mark>) -> List<Mark> {
+  for closer_start in 0..source.size {
+    closer = plain_tag(source, closer_start) else continue
+    for opener_start in reverse 0..closer_start {
+      opener = plain_tag(source, opener_start) else continue
+      if opener.is_closing or opener.closes_itself or not closer.is_closing { continue }
+      from = Span { start: opener_start, end: opener.end }
+      to = Span { start: closer_start, end: closer.end }
+      if opener.name == closer.name and found.has(:single(from)) and found.has(:single(to)) {
+        found.retain(mark => mark != :single(from) and mark != :single(to))
+        found.push(:loose_pair(from, to))
+      }
+    }
+  }
+
+  found
 }
 
 const scraps = [

@@ -8,7 +8,9 @@ spec fn nest_by(slots: [Slot], ranks: [Int]) -> Bool {
   ranks.size == slots.size and marks.closers_exist(slots) and every a, outer in slots {
     if outer.closer is some(a_end) {
       ranks[a] <= ranks[a_end] and every b, inner in slots {
-        not (inner.closer is some(b_end) and ranks[a] < ranks[b] < ranks[a_end] < ranks[b_end])
+        not (inner.closer is some(b_end)
+          and ranks[a] < ranks[b] < ranks[a_end] < ranks[b_end]
+          and marks.must_nest(outer, inner))
       }
     }
   }

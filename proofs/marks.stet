@@ -5,13 +5,15 @@ part of marks
 proof fn pair_is_among(sorted: [Span], marks: [Mark], at: Int) {
   require is_permutation(sorted, spans_of(marks)), is_ascending(sorted), 0 <= at < marks.size
 
-  claim if marks[at] is :pair(opener, closer) {
+  claim if marks[at] is :pair(opener, closer) | :loose_pair(opener, closer) {
     sorted.has(opener) and sorted.has(closer) and opener != closer and every mark in marks[..at] {
-      if mark is :pair(a, b) { a != opener and a != closer and b != opener and b != closer }
+      if mark is :pair(a, b) | :loose_pair(a, b) {
+        a != opener and a != closer and b != opener and b != closer
+      }
     }
   }
 
-  :pair(opener, closer) = marks[at] else return
+  :pair(opener, closer) | :loose_pair(opener, closer) = marks[at] else return
   prove marks == marks[..at] + [marks[at]] + marks[at + 1..]
   prove spans_of(marks) == spans_of(marks[..at]) + [opener, closer] + spans_of(marks[at + 1..])
   permutation_count_of(sorted, spans_of(marks), opener)
@@ -56,7 +58,13 @@ proof fn links_are_marked(slots: [Slot], marks: [Mark]) {
   require has_same_pairs(slots, marks)
 
   claim every slot in slots {
-    if slot.closer is some(closer) { marks.has(:pair(slot.span, slots[closer].span)) }
+    if slot.closer is some(closer) {
+      if slot.is_loose {
+        marks.has(:loose_pair(slot.span, slots[closer].span))
+      } else {
+        marks.has(:pair(slot.span, slots[closer].span))
+      }
+    }
   }
 }
 
@@ -67,7 +75,9 @@ proof fn nested_slots_mean_nested_marks(slots: [Slot], marks: [Mark]) {
   claim pairs_nest(marks)
 
   prove every at, mark in marks {
-    if mark is :pair(opener, closer) { is_linked(slots, opener, closer) }
+    if mark is :pair(opener, closer) | :loose_pair(opener, closer) {
+      is_linked(slots, opener, closer, mark is :loose_pair(_, _))
+    }
   } by {
     pair_is_among(slots.map(slot => slot.span), marks, at)
   }
@@ -77,7 +87,7 @@ spec fn place_of(slots: [Slot], span: Span) -> Int {
   slots.find_where(slot => slot.span == span) else -1
 }
 
-spec fn is_linked(slots: [Slot], opener: Span, closer: Span) -> Bool {
+spec fn is_linked(slots: [Slot], opener: Span, closer: Span, is_loose: Bool) -> Bool {
   from = place_of(slots, opener)
   to = place_of(slots, closer)
   0 <= from < slots.size
@@ -86,6 +96,7 @@ spec fn is_linked(slots: [Slot], opener: Span, closer: Span) -> Bool {
     and slots[from].span == opener
     and slots[to].span == closer
     and slots[from].closer == to
+    and slots[from].is_loose == is_loose
 }
 
 proof fn links_are_apart(slots: [Slot], marks: [Mark]) {
@@ -97,9 +108,11 @@ proof fn links_are_apart(slots: [Slot], marks: [Mark]) {
 
   links_are_marked(slots, marks)
   prove every at, mark in marks {
-    if mark is :pair(opener, closer) {
+    if mark is :pair(opener, closer) | :loose_pair(opener, closer) {
       opener != closer and every earlier in 0..at {
-        if marks[earlier] is :pair(a, b) { a != closer and b != closer and b != opener }
+        if marks[earlier] is :pair(a, b) | :loose_pair(a, b) {
+          a != closer and b != closer and b != opener
+        }
       }
     }
   } by {

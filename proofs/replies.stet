@@ -101,8 +101,8 @@ pub proof fn own_text_is_prose(shielded: Shielded, start: Int, end: Int) {
   tokens.avoids_every_part(shielded.tokens, unmarked, start, end)
 }
 
-// If two spans were marked as a pair, and the closer comes back before the opener first does,
-// that's reported, whatever else is wrong with the reply.
+// If two spans were marked as a pair, even a loose one, and the closer comes back before the opener
+// first does, that's reported, whatever else is wrong with the reply.
 pub proof fn early_closer_is_reported(
   shielded: Shielded,
   marked: [Mark],
@@ -115,7 +115,7 @@ pub proof fn early_closer_is_reported(
   spec closer = shielded.slots[order[closer_at]].span
 
   require 0 <= closer_at < opener_at < order.size, not order[..opener_at].has(order[opener_at])
-  require marks.has_same_pairs(shielded.slots, marked), marked.has(:pair(opener, closer))
+  require marks.has_same_pairs(shielded.slots, marked), marks.are_partners(marked, opener, closer)
 
   claim if shielded.restore(reply) returns restored {
     restored.problems.has(:closer_first(opener, closer))

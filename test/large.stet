@@ -34,6 +34,7 @@ fn main() {
   round_trip("scripts that never close", "<script><style></script x='".repeat(count), 2 * count)
   round_trip("many scripts and comments", "<script>a<b</script><!--c-->".repeat(count), 2 * count)
   round_trip("deep nesting", "<a>".repeat(count) + "</a>".repeat(count), count)
+  round_trip("tags that don't nest", "<b><i></b>".repeat(count) + "</i>".repeat(count), 2 * count)
   round_trip("keys split by spans", "[Z<br>QXV1] [ZQ<br>XQ2] [zqx<br>x3]".repeat(count), 3 * count)
   round_trip("only brackets", "[]][".repeat(count), 0)
   round_trip("only full-width brackets and keys", "【］】［ＺＱＸ".repeat(count), 0)

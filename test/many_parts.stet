@@ -26,6 +26,12 @@ fn main() {
   line = "Get Acme from <a href=\"acme.html\" id='get'>this page</a>, and then run `make`.\n\n"
   round_trip("80 MB in a million parts", line.repeat(count), 100, count)
   round_trip("deep nesting", "<a>x. ".repeat(count / 2) + "x.</a> ".repeat(count / 2), 20, count)
+  round_trip(
+    "loose pairs",
+    "<b><i>x.</b> ".repeat(count / 2) + "</i>xxxxxxxxx. ".repeat(count / 2),
+    38,
+    count,
+  )
   round_trip("one part", "<a>x</a> ".repeat(count), Int.max_value(), 1)
   round_trip(
     "many shared pairs",
