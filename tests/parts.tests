@@ -153,6 +153,29 @@ test "a part with no reply, or only blanks, is unanswered" {
     == Joined { text: "a<br>\u{c}", fallbacks: [unanswered(0)] }
 }
 
+const warning = "Do <b>not</b> delete. Bye."
+
+test "a reply that has lost all its words is unanswered, though it has no problems" {
+  sent = split(warning, 28)
+  expect sent.check(0, "[ZQX1] 【zqx2】").problems == []
+    and sent.check(1, "\u{3000}").problems == []
+  expect sent.join([each("[ZQX1] 【zqx2】", "[ZQX1][ZQX2]"), "\u{3000}"])
+    == Joined { text: warning, fallbacks: [unanswered(0), unanswered(1)] }
+}
+
+test "if it has problems, it's listed for those, and a lone mark counts as a word" {
+  expect split(warning, 28).join(["\u{a0}", "!"]) == Joined {
+    text: "Do <b>not</b> delete. !",
+    fallbacks: [damaged(0, [:missing(span(3, 6)), :missing(span(9, 13))])],
+  }
+}
+
+test "a part that has no words needs none in its reply, but a blank one is still unanswered" {
+  expect split("<td>\u{a0}</td>", 30).join(["[ZQX1][ZQX2]"])
+    == Joined { text: "<td></td>", fallbacks: [] }
+  expect split("\u{a0}", 30).join([" "]) == Joined { text: "\u{a0}", fallbacks: [unanswered(0)] }
+}
+
 test "the wrong number of replies is refused" {
   expect split(steps, 30).join(["a"]) fails WrongReplyCount { parts: 2, replies: 1 }
   expect split(steps, 30).join(["a", "b", none]) fails WrongReplyCount { parts: 2, replies: 3 }
