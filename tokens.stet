@@ -226,6 +226,10 @@ pub spec fn is_ascii_or_spaces(text: [u8]) -> Bool {
   every code in utf8_chars(text) { '!' <= narrow_code(code) <= '~' or is_space_code(code) }
 }
 
+spec fn is_only_spaces(text: [u8]) -> Bool {
+  every code in utf8_chars(text) { is_space_code(code) }
+}
+
 // Unicode's White_Space and Default_Ignorable_Code_Point.
 spec fn is_space_code(code: Int) -> Bool {
   opaque
@@ -286,6 +290,10 @@ pub spec fn Tokens.is_invented(self, piece: [u8]) -> Bool {
 pub spec fn Tokens.is_stray(self, piece: [u8]) -> Bool {
   @index_in(piece) is none
     and (@starts_as_token(piece) or any at in 0..piece.size { @has_key_at(piece, at) })
+}
+
+pub spec fn Tokens.is_only_tokens_and_spaces(self, text: [u8]) -> Bool {
+  every piece in pieces_of(text) { @index_in(piece) is not none or is_only_spaces(piece) }
 }
 
 pub spec fn Tokens.has_key_at(self, text: [u8], at: Int) -> Bool { has_letters_at(text, at, @key) }

@@ -49,6 +49,21 @@ proof fn part_is_sound(split: Split, index: Int, reply: Text?) {
   }
 }
 
+// A part that has words is never swapped for only spans and spaces. It stays as it was in the
+// joined text, and it's listed.
+pub proof fn words_are_not_wiped_out(split: Split, replies: [Text?], index: Size) {
+  spec issued = split.shielded.tokens
+
+  require replies.size == split.parts.size, index < replies.size
+  require not issued.is_only_tokens_and_spaces(split.parts[index].text)
+  require replies[index] is some(reply) and issued.is_only_tokens_and_spaces(reply)
+
+  claim not split.keeps(index, replies[index])
+  claim if split.join(replies) returns joined {
+    joined.fallbacks.map(fallback => fallback.index).has(index)
+  }
+}
+
 // If each part comes back untouched or not at all, the joined text is the original, and just those
 // that didn't come back are listed.
 pub proof fn untouched_parts_give_original(split: Split, replies: [Text?]) {

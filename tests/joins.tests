@@ -149,3 +149,44 @@ test "a part is judged as it would be if it were the only one that came back" (
       == fallbacks.filter(fallback => fallback.index == index)
   }
 }
+
+const spaces = [
+  " ",
+  "\n",
+  "\u{c}",
+  "\u{85}",
+  "\u{a0}",
+  "\u{3000}",
+  "\u{ad}",
+  "\u{200b}",
+  "\u{3164}",
+  "\u{e0001}",
+]
+
+const words = ["x", "!", "[", "】", "語", "\u{301}", "\u{0}"]
+
+type Space = Int where 0 <= it < spaces.size
+type Word = Int where 0 <= it < words.size
+
+test "a reply of tokens and spaces is kept only if it has a word somewhere too" (
+  steps: Steps,
+  limit: Limit,
+  padding: [Space],
+  word: (Word, Pick)?,
+) {
+  source = source_of(steps)
+  sent = split(source, limit)
+  gap = padding.map(space => spaces[space]).join("")
+  replies = sent.parts.map(part => {
+    var items = enclosed(part.text, '[', ']').map(name => "【{gap}{name.lower_ascii()}]")
+    if word is some((pick, at)) { items.insert(at % (items.size + 1), words[pick]) }
+    some("{gap}{items.join(gap)}{gap}")
+  })
+
+  joined = sent.join(replies)
+  if word is none {
+    expect joined == sent.join(List<Text?>.filled(replies.size, none)) and joined.text == source
+  } else {
+    expect joined.fallbacks == []
+  }
+}
