@@ -21,11 +21,13 @@ None.
     tags that never close.
 11. Whatever the replies to my parts, the joined text has each of my spans restored exactly once,
     and every pair opens before it closes and nests.
-12. If each part comes back untouched or not at all, I get exactly my original.
+12. If each part comes back untouched or not at all, I get exactly my original. An untouched part
+    has no problems, and never falls back.
 13. One part's reply never changes whether another part is kept.
 14. Splitting, checking every part and joining take time in step with my text and the replies, even
     with a million parts. Each copy of a repeated token costs as much as its span.
 15. The full-width prose of a reply is kept as it came, and is never narrowed to ASCII.
+16. Joining never swaps a part that has words for only spans and spaces.
 
 For a part's reply, rules 3 to 7 are about that part's own tokens. Any other token is invented.
 A loose pair has to open before it closes, but needn't nest.
@@ -57,5 +59,5 @@ A loose pair has to open before it closes, but needn't nest.
   that sentence has no end in this part, and the closers that spill into the next don't end one
   there either.
 - A token that's in no part is treated like another part's: in a reply, it's invented.
-- Only joining calls a reply unanswered. Checked alone, an empty or blank reply is read like any
-  other, so it has no problems if its part has no tokens.
+- Only joining calls a reply unanswered. Checked alone, a reply that's empty, blank or has no words
+  is read like any other, so an empty one has no problems if its part has no tokens.

@@ -112,7 +112,7 @@ A stretch that has only tokens and blanks isn't a part, and isn't sent.
 
 **`split.check(index, reply)`** restores the reply to `parts[index]` alone, and returns what `restore` does. Spans are places in the whole original, and offsets count in this part's restored text. Only the part's own tokens can be missing or repeated. Any other token is `:invented`, and is left as it came. A pair may open in one part and close in another, and a crossing is reported as it would be if every other part came back untouched. `split.shielded.describe` words the problems.
 
-**`split.join(replies)`** takes a reply, or none, for each part, and fails with `WrongReplyCount` otherwise. It returns the whole `text`, and the `fallbacks` in order. A part falls back to its original words if its reply has any problem, and is listed with its `index` and `problems`. It also falls back if its reply is none, empty or all blanks, and then `is_unanswered` is true and there are no problems. Whatever lies outside the parts is put back exactly.
+**`split.join(replies)`** takes a reply, or none, for each part, and fails with `WrongReplyCount` otherwise. It returns the whole `text`, and the `fallbacks` in order. A part falls back to its original words if its reply has any problem, and is listed with its `index` and `problems`. It also falls back if its reply is none, empty or all blanks, and then `is_unanswered` is true and there are no problems. The same goes for a reply that has no problems, but has nothing except tokens and spaces, unless its part has nothing else either. No-break, full-width and invisible spaces count. Whatever lies outside the parts is put back exactly.
 
 Splitting 80 MB into a million parts, checking each and joining them takes about two seconds.
 
@@ -136,6 +136,7 @@ In the rules:
 - A *pair* may be a loose one, except where pairs are said to cross or to nest.
 - A *space* is any of Unicode's white space or invisible (default ignorable) characters.
 - A *blank* is only an ASCII space, tab, carriage return or line feed. So a reply of one full-width space isn't blank.
+- A text has *words* if it has anything but tokens and spaces, even a lone `!`.
 - A change of *width* swaps an ASCII letter, digit or square bracket for one of the forms listed under Restoring.
 
 `protect`, for any text and marks:
@@ -166,7 +167,8 @@ In the rules:
 `join`, for any replies:
 - It refuses them exactly if their number is wrong.
 - The text is the original, with each kept part swapped for its restored reply. It has each of your spans restored exactly once, and every pair opens before it closes and nests.
-- A part is kept exactly if its own reply isn't absent or blank and has no problems, so no other part's reply matters. The other parts are listed in order: as unanswered if the reply is absent or blank, and otherwise with at least one problem.
+- A part that has words is never swapped for only spans and spaces.
+- A part is kept exactly if its own reply isn't absent or blank, has no problems, and has words if the part does. So no other part's reply matters. The other parts are listed in order: with at least one problem if the reply has any and isn't blank, and otherwise as unanswered.
 - If each part comes back untouched or not at all, you get exactly your original, and only those that didn't come back are listed.
 
 None of these five calls panics or runs forever, as long as there's enough memory and `check` is given the index of a part.

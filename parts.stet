@@ -139,7 +139,8 @@ fn Shielded.tokens_of(self, part: Part) -> Tokens {
 }
 
 // Puts the whole text together from a reply, or none, for each part. A part falls back to its
-// original words if its reply has any problem, or is absent, empty or all blanks.
+// original words if its reply has any problem, is absent, empty or all blanks, or has lost all the
+// part's words.
 pub fn Split.join(self, replies: [Text?]) -> Joined fails WrongReplyCount {
   claim never panics
   claim terminates
@@ -174,13 +175,15 @@ pub fn Split.join(self, replies: [Text?]) -> Joined fails WrongReplyCount {
 
     if replies[index] is some(reply) and reply.bytes.skip(0, blanks) < reply.size {
       restored = @check(index, reply)
-      prove @keeps(index, replies[index]) == restored.problems.is_empty()
-      if restored.problems.is_empty() {
+      is_sound = restored.problems.is_empty()
+      is_kept = is_sound and not @lost_all_words(part, reply)
+      prove @keeps(index, replies[index]) == is_kept
+      if is_kept {
         text.add(@shielded.source[done..part.range.start])
         text.add(restored.text)
         done = part.range.end
       } else {
-        fallbacks.push(Fallback { index, is_unanswered: false, problems: restored.problems })
+        fallbacks.push(Fallback { index, is_unanswered: is_sound, problems: restored.problems })
       }
     } else {
       prove not @keeps(index, replies[index])
@@ -191,6 +194,10 @@ pub fn Split.join(self, replies: [Text?]) -> Joined fails WrongReplyCount {
   text.add(@shielded.source[done..])
   proof joined_is_sound(self, replies, @parts.size)
   Joined { text, fallbacks }
+}
+
+fn Split.lost_all_words(self, part: Part, reply: Str) -> Bool {
+  not @shielded.tokens.has_words(reply) and @shielded.tokens.has_words(part.text)
 }
 
 // The claims are written in terms of these definitions.
@@ -240,13 +247,28 @@ spec fn Split.keeps(self, index: Int, reply: Text?) -> Bool {
 
   require 0 <= index < @parts.size
 
-  is_answer(reply) and reply is some(text) and @shielded.passes(@parts[index], text)
+  issued = @shielded.tokens
+  is_answer(reply)
+    and reply is some(text)
+    and @shielded.passes(@parts[index], text)
+    and if issued.is_only_tokens_and_spaces(text) {
+      issued.is_only_tokens_and_spaces(@parts[index].text)
+    }
 }
 
 spec fn Split.is_explained(self, fallback: Fallback, replies: [Text?]) -> Bool {
+  require replies.size == @parts.size
+
   fallback.index < replies.size
-    and fallback.is_unanswered == not is_answer(replies[fallback.index])
+    and fallback.is_unanswered == not @is_damaged(fallback.index, replies[fallback.index])
     and fallback.is_unanswered == fallback.problems.is_empty()
+}
+
+// The reply isn't absent or blank, and it has a problem.
+spec fn Split.is_damaged(self, index: Int, reply: Text?) -> Bool {
+  require 0 <= index < @parts.size
+
+  is_answer(reply) and reply is some(text) and not @shielded.passes(@parts[index], text)
 }
 
 // The original, with each kept part swapped for its restored reply.

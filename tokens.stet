@@ -165,6 +165,35 @@ pub fn Tokens.later_keys(self, piece: Str) -> List<Int> {
   @loose_keys(piece).filter(at => at > own)
 }
 
+// Whether the text has anything but these tokens and spaces.
+pub fn Tokens.has_words(self, text: Str) -> Bool {
+  claim result == not @is_only_tokens_and_spaces(text)
+
+  var rest = text
+  while not rest.is_empty() {
+    invariant @is_only_tokens_and_spaces(text) == @is_only_tokens_and_spaces(rest)
+
+    proof piece_is_whole(rest)
+    piece = rest[..piece_size(rest)]
+    if @read(piece) is not :issued(_) and not is_all_spacing(piece) { return true }
+    rest = rest[piece.size..]
+  }
+
+  false
+}
+
+fn is_all_spacing(piece: Str) -> Bool {
+  claim result == is_only_spaces(piece)
+
+  for char in piece.chars {
+    invariant is_only_spaces(piece) == is_only_spaces(_rest)
+
+    if not is_spacing(char) { return false }
+  }
+
+  true
+}
+
 // Keeps just the characters that count as visible ASCII, in capitals. Changed case, changed width
 // and added spaces make no difference to the result.
 fn squeeze(text: Str) -> Text {

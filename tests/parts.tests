@@ -149,8 +149,13 @@ test "a reply that's given to the wrong part doesn't spoil the right one" {
 test "a part with no reply, or only blanks, is unanswered" {
   expect split(steps, 30).join([none, each(" \n", "", "\t\r")])
     == Joined { text: steps, fallbacks: [unanswered(0), unanswered(1)] }
-  expect split("a<br>b", 6).join(["", "\u{c}"])
+}
+
+test "a form feed isn't a blank, but it is a space" {
+  expect split("a<br>\u{a0}", 6).join(["", "\u{c}"])
     == Joined { text: "a<br>\u{c}", fallbacks: [unanswered(0)] }
+  expect split("a<br>b", 6).join(["", "\u{c}"])
+    == Joined { text: "a<br>b", fallbacks: [unanswered(0), unanswered(1)] }
 }
 
 const warning = "Do <b>not</b> delete. Bye."
