@@ -22,6 +22,15 @@ test "a phrase isn't found in a longer word whose accents are written separately
   expect find("Cafe\u{301}s", [:phrase("Cafe\u{301}")]) == []
 }
 
+test "a phrase isn't cut off from an accent, even if its last character has no case" {
+  expect find("カート\u{3099}で払う", [:phrase("カート")]) == []
+  expect find("कमला", [:phrase("कमल")]) == []
+  expect find("ｶｰﾄ\u{ff9e}", [:phrase("ｶｰﾄ")]) == []
+  expect find("=\u{338}", [:phrase("=")]) == []
+  expect find("\u{110b}\u{1169}\u{11ab}", [:phrase("\u{110b}\u{1169}")]) == []
+  expect find("カートで払う", [:phrase("カート")]) == [:single(Span { start: 0, end: 9 })]
+}
+
 expect found_in("Acme\u{fe0f}", [:phrase("Acme")]) == ["Acme"]
 
 test "a long run of accents doesn't make the search slow" {

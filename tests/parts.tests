@@ -51,6 +51,11 @@ test "a wide stop needs no blank after it, and a character is never cut" {
   expect parts(farewell, 15) == ["你好。 0..9", "再见了朋友 9..24", "们 24..27"]
 }
 
+test "a letter isn't cut off from its accent, unless there's no other place" {
+  expect parts("สวัสดีครับ", 24) == ["สวัสดีค 0..21", "รับ 21..30"]
+  expect texts("สวัสดีครับ", 3) == "สวัสดีครับ".char_list().map(char => "{char}")
+}
+
 test "a limit is refused if it's below 1, or a token or a character won't fit" {
   expect split(farewell, 2) fails LimitTooSmall { limit: 2, smallest: 3 }
   expect split("a<br>b", 5) fails LimitTooSmall { limit: 5, smallest: 6 }
