@@ -83,6 +83,55 @@ test "a phrase is found just where it's a whole word, however accents are writte
   expect find(spelled(text, is_decomposed), [:phrase(spelled(name, is_decomposed))]) == expected
 }
 
+// Each is one character as a reader sees it, and none is a digit or has case.
+const clusters = [
+  "ト",
+  "ト\u{3099}",
+  "ﾊ",
+  "ﾊ\u{ff9e}",
+  "ﾊ\u{ff9f}",
+  "ल",
+  "ला",
+  "ท",
+  "ที่",
+  "=",
+  "=\u{338}",
+  "#\u{20e3}",
+  " ",
+  " \u{301}",
+  "\u{1100}",
+  "\u{1100}\u{1161}",
+  "\u{1100}\u{1161}\u{11ff}",
+]
+
+type Cluster = Int where 0 <= it < clusters.size
+type Clusters = List<Cluster> where it.size <= 6
+
+test "any stretch of a text is found as a phrase just where it cuts off no accent" (
+  picks: Clusters,
+) {
+  var source = "", edges: List<Int> = [0]
+  for pick in picks {
+    source.add(clusters[pick])
+    edges.push(source.size)
+  }
+
+  for end in 0..=source.size {
+    for start in 0..end {
+      phrase = source.slice(start, end) else continue
+      var expected = List<Mark>(), done = 0
+      for at in edges {
+        if at >= done and source[at..].starts_with(phrase) and edges.has(at + phrase.size) {
+          done = at + phrase.size
+          expected.push(:single(Span { start: at, end: done }))
+        }
+      }
+
+      expect find(source, [:phrase(phrase)]) == expected
+    }
+  }
+}
+
 test "the longest match wins, whatever the order of the patterns" {
   short: Pattern = :phrase("Acme")
   long: Pattern = :phrase("Acme Cloud")

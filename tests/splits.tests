@@ -6,7 +6,27 @@ const stops: List<Text> = [".", "!", "?"]
 const wide_stops: List<Text> = ["。", "！", "？"]
 const blanks: List<Text> = [" ", "\t", "\r", "\n"]
 const others: List<Text> = ["a", "é", "語", "😀", "[", "]", ",", "\u{a0}", "\u{c}"]
-const chars = stops + wide_stops + blanks + others
+
+const accents: List<Text> = [
+  "\u{300}",
+  "\u{93e}",
+  "\u{20e3}",
+  "\u{ff9e}",
+  "\u{ff9f}",
+  "\u{1161}",
+  "\u{11ff}",
+]
+
+const near_accents: List<Text> = [
+  "\u{2ff}",
+  "\u{fe0f}",
+  "\u{ff9d}",
+  "\u{ffa0}",
+  "\u{1160}",
+  "\u{1200}",
+]
+
+const chars = stops + wide_stops + blanks + others + accents + near_accents
 
 type Pick = Int where 0 <= it < chars.size
 
@@ -71,7 +91,8 @@ fn trimmed(items: [Item]) -> [Item] {
   items[first..last + 1]
 }
 
-// Returns the places of each of the four kinds. A place counts the items before it.
+// Returns the places of each of the four kinds, with the fourth's given twice: without those before
+// an accent, and then with them. A place counts the items before it.
 fn places_in(rest: [Item]) -> List<List<Int>> {
   var sentences = List<Int>(), lines = List<Int>(), words = List<Int>(), all = List<Int>()
   for at, item in rest {
@@ -88,7 +109,8 @@ fn places_in(rest: [Item]) -> List<List<Int>> {
     all.push(at + 1)
   }
 
-  [sentences, lines, words, all]
+  unaccented = all.filter(at => at == rest.size or not accents.has(rest[at].sent))
+  [sentences, lines, words, unaccented, all]
 }
 
 fn model_parts(items: [Item], limit: Int) -> List<(Text, Span)> {
@@ -132,4 +154,11 @@ test "each character is a stop, a blank or neither, whatever follows it" {
   head: List<Step> = [:open, :open, :word, :space, :word, :char(pick)]
   sample = sample_of(head + closers + follows + [:word, :space, :word, :word])
   for limit in 16..=sample.shielded.text.size { expect_model_parts(sample, limit) }
+}
+
+test "each character is an accent or not, whatever it follows" {
+  char = Step.char(each(0..chars.size))
+  follows: List<Step> = each([], [:single], [:space], [:char(3)])
+  sample = sample_of([Step.word, :word, :word] + follows + [char, char, :word])
+  for limit in 0..=sample.shielded.text.size { expect_model_parts(sample, limit) }
 }
