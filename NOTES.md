@@ -45,7 +45,10 @@ A loose pair has to open before it closes, but needn't nest.
 - If pairs cross in many ways, at least one crossing is reported, but maybe not all. A pair whose
   closer came first, or that lost a tag, isn't checked for crossing, since it's reported already.
 - When a phrase is looked for, an accent that's written as a character of its own counts as part of
-  its letter, and a phrase never ends between two accents.
+  the character directly before it, even a space. An invisible mark isn't an accent, so `1` is found
+  in the keycap `1\u{fe0f}\u{20e3}`.
+- Where a part ends, accents are looked for in the text that's sent. So a part may end before a
+  token whose span begins with one.
 - A pattern with an empty text matches nothing, and nor does a delimiter that's never closed.
 - With `:tags`, a tag that's left without a partner, even a loose one, is protected alone. `</i/>`
   is a closing tag, and not one that closes itself.

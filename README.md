@@ -29,9 +29,11 @@ demo/main.stet also shows a reply that went wrong. Build it with `stet build dem
 
 | Pattern | What it marks |
 |-|-|
-| `:phrase("Acme")` | That exact text, unless it's part of a longer word |
+| `:phrase("Acme")` | That exact text, unless it's part of a longer word, or begins or ends between a character and its accent |
 | `:between("{{", "}}")` | From one delimiter through the next of the other |
 | `:tags` | HTML or XML tags whose names begin with an ASCII letter. An opening tag and its closing tag make a pair, and the text between them is still sent. A comment, a script or a style is one single span |
+
+An *accent* is a combining mark that isn't invisible, a half-width voicing mark (U+FF9E, U+FF9F), or a vowel or final consonant of decomposed Korean (U+1161 to U+11FF).
 
 With `:tags`:
 - A closing tag pairs with the nearest open tag of its name, in any case. Tags that are still open between the two are left over, so these pairs always nest.
@@ -106,7 +108,7 @@ A blank is a space, tab, carriage return or line feed, and a part neither begins
 1. A sentence's end. That's after a `.`, `!` or `?` and the closing tags that directly follow it, if a blank or a token comes next. Only the closer of a pair that isn't loose counts. After `。`, `！` or `？`, anything may come next.
 2. Before a run of blanks that has a line feed.
 3. Before any blank.
-4. Anywhere but inside a character or a token.
+4. Anywhere but inside a character or a token. A place that's directly before an accent is only used if no other fits.
 
 A stretch that has only tokens and blanks isn't a part, and isn't sent.
 

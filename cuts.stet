@@ -11,7 +11,7 @@ data Place {
 }
 
 // The kinds of place where a stretch can end, from the worst to the best.
-type Break = anywhere | word_end | line_end | sentence_end | text_end
+type Break = before_accent | anywhere | word_end | line_end | sentence_end | text_end
 
 // A mark that can end a sentence. A wide one, such as 。, needs no blank after it.
 type Stop = narrow | wide
@@ -54,10 +54,10 @@ fn Shielded.end_of_stretch(self, openers: [Size?], start: Place, limit: Int) -> 
   claim result.sent - start.sent <= limit and not blanks.has(@text[result.sent - 1])
 
   var place = start, stop: Stop? = none
-  var best = start, best_kind = Break.anywhere
+  var best = start, best_kind = Break.before_accent
   while place.sent < @text.size {
     invariant if place == start {
-      best_kind == :anywhere
+      best_kind == :before_accent
     } else {
       is_before(start, place)
         and is_before(start, best)
@@ -87,6 +87,8 @@ fn Shielded.end_of_stretch(self, openers: [Size?], start: Place, limit: Int) -> 
 
 // `stop` is the mark that comes before the place, if there are only closers between the two.
 fn Shielded.break_at(self, openers: [Size?], place: Place, stop: Stop?) -> Break {
+  proved require marks.are_openers(openers, @slots) and @is_place(place)
+
   run = @text.bytes[place.sent..@text.bytes.skip(place.sent, blanks)]
   if place.sent + run.size == @text.size { return :text_end }
 
@@ -94,7 +96,11 @@ fn Shielded.break_at(self, openers: [Size?], place: Place, stop: Stop?) -> Break
     if mark == :wide or not run.is_empty() or @is_at_token(place) { return :sentence_end }
   }
 
-  if run.is_empty() { :anywhere } else if run.has('\n') { :line_end } else { :word_end }
+  if not run.is_empty() {
+    return if run.has('\n') { :line_end } else { :word_end }
+  }
+
+  if is_accent(char_at(@text, place.sent)) { :before_accent } else { :anywhere }
 }
 
 // Whether there's anything but tokens and blanks between the two places.

@@ -1,5 +1,6 @@
 // Finds the marks for the usual fragile things, so that a caller needn't count bytes.
 import unicode
+import ./accents { is_accent }
 import ./marks { Mark, Span }
 import ./tags { Reader, Tag }
 
@@ -110,7 +111,7 @@ fn is_inside_word(source: Str, at: Size) -> Bool {
   var left = before.next_back() else return false
 
   // Answering here means that a long run of accents is only searched from its end.
-  if is_accent(right) { return is_accent(left) or joins_word(left) }
+  if is_accent(right) { return true }
 
   while is_accent(left) {
     decreases before.size
@@ -126,10 +127,4 @@ fn joins_word(char: Char) -> Bool {
   unicode.is_upper(char)
     or unicode.is_lower(char)
     or unicode.category(char) is :titlecase_letter | :decimal_number
-}
-
-// An invisible mark, such as the one that asks for an emoji's style, doesn't change a word.
-fn is_accent(char: Char) -> Bool {
-  unicode.category(char) is :nonspacing_mark | :spacing_mark | :enclosing_mark
-    and not unicode.is_default_ignorable(char)
 }

@@ -5,6 +5,7 @@ pub module
 
 part cuts, parts, proofs/cuts, proofs/parts, proofs/shield, proofs/replies
 
+import ./accents { is_accent }
 import ./in_context
 import ./marks { Slot, gap_end }
 import ./patterns
