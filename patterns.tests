@@ -33,6 +33,14 @@ test "a phrase isn't cut off from an accent, even if its last character has no c
 
 expect found_in("Acme\u{fe0f}", [:phrase("Acme")]) == ["Acme"]
 
+test "a name is found beside a circled or squared sign, but not beside a letter or a digit" {
+  acme: List<Pattern> = [:phrase("Acme")]
+  expect find(each("AcmeⓇ Cloud", "Acme\u{1f170}\u{fe0f}", "Acme®"), acme)
+    == [:single(Span { start: 0, end: 4 })]
+  expect find("ⒸAcme 2027", acme) == [:single(Span { start: 3, end: 7 })]
+  expect find(each("AcmeR", "AcmeＲ", "Acme2"), acme) == []
+}
+
 test "a long run of accents doesn't make the search slow" {
   expect find("e" + "\u{301}".repeat(300_000), [:phrase("\u{301}")]) == []
 }
