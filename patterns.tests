@@ -41,6 +41,30 @@ test "a name is found beside a circled or squared sign, but not beside a letter 
   expect find(each("AcmeR", "AcmeＲ", "Acme2"), acme) == []
 }
 
+fn chars_with(property: Str) -> List<Char> {
+  var chars = List<Char>()
+  ranges = unicode.property_ranges(property) else panic("no such property")
+  for range in ranges.chunks(2) {
+    for point in range[0]..=range[1] { chars.push(Char.of(u32(point)) else panic("a surrogate")) }
+  }
+
+  chars
+}
+
+// Of a name before the character and one after it, how many are found.
+fn names_found_beside(char: Char) -> Int { find("Acme{char} {char}Acme", [:phrase("Acme")]).size }
+
+test "no symbol in Unicode makes a longer word, and every other digit or cased character does" {
+  symbols = Set.of(chars_with("Symbol"))
+  expect symbols.count(char => names_found_beside(char) != 2) == 0
+
+  // U+0345 has case, but it's an accent, so it counts as whatever comes before it.
+  others = (chars_with("Cased") + chars_with("Nd")).filter(
+    char => not symbols.has(char) and char != '\u{345}'
+  )
+  expect others.count(char => names_found_beside(char) != 0) == 0
+}
+
 test "a long run of accents doesn't make the search slow" {
   expect find("e" + "\u{301}".repeat(300_000), [:phrase("\u{301}")]) == []
 }
