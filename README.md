@@ -128,7 +128,7 @@ Splitting 80 MB into a million parts, checking each and joining them takes about
 - **A pair may leave its parent, or move into another pair.** `<ul><li></li></ul>` can come back as `<li><ul></ul></li>`, with no problems.
 - **Every copy of a repeated token is restored.** A 60 KB reply that repeats the token of a 100 KB span grows to 1 GB, even in `join`, which then discards it. So limit the size of a reply that you don't trust.
 - **A tag's name begins with an ASCII letter.** `:tags` sends `<élève>`, `<Документ>` and `<_id>` as prose. Give `protect` your own marks for those.
-- **Letters without case don't make a word.** A phrase is part of a longer word only where a digit or a letter that has case meets another. So a name is found in Chinese text, which has no spaces, but `שלומי` is also found inside `שלומית`.
+- **Letters without case don't make a word.** A phrase is part of a longer word only where a digit or a letter that has case meets another. So a name is found in Chinese text, which has no spaces, but `שלומי` is also found inside `שלומית`. A symbol never makes a longer word, even if it has case, so `Acme` is found in `AcmeⓇ`.
 
 ## What's proved
 These rules are about the spans and pairs that you give `protect`. Finding them is only tested, and tags that aren't marked as a pair may come back in any order. A reply is only checked for its tokens, so one that drops your words, or adds markup of its own, can have no problems.

@@ -123,8 +123,11 @@ fn is_inside_word(source: Str, at: Size) -> Bool {
 }
 
 // Letters that have no case don't count. Chinese, Japanese and Thai put no spaces around a name.
+// Nor do symbols, though some have case, as Ⓡ does.
 fn joins_word(char: Char) -> Bool {
-  unicode.is_upper(char)
-    or unicode.is_lower(char)
-    or unicode.category(char) is :titlecase_letter | :decimal_number
+  match unicode.category(char) {
+    :math_symbol | :currency_symbol | :modifier_symbol | :other_symbol => false
+    :titlecase_letter | :decimal_number => true
+    else => unicode.is_upper(char) or unicode.is_lower(char)
+  }
 }
