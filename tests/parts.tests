@@ -105,6 +105,16 @@ test "a token that's in no part is invented too, and isn't repaired" {
     == Restored { text: "[zqx 1]<li>Lait</li>", problems: [:invented(0, "[zqx 1]")], repaired: [] }
 }
 
+test "a token from elsewhere in the text isn't said to be one that was never given out" {
+  sent = split("a<br>b", 6)
+  problems = sent.check(0, "x【zqx 1】[ZQX2]").problems
+  expect problems == [:invented(1, "【zqx 1】"), :invented(12, "[ZQX2]")]
+  expect problems.map(problem => sent.shielded.describe(problem)) == [
+    "the token 【zqx 1】 at byte 1 of the result belongs elsewhere in the text",
+    "the token [ZQX2] at byte 12 of the result was never given out",
+  ]
+}
+
 test "a pair that closes in a later part can be crossed" {
   sent = split(paragraphs, 30)
   expect sent.check(0, "[ZQX2]Sichern[ZQX1] tippen[ZQX3].").problems
