@@ -190,3 +190,33 @@ test "a reply of tokens and spaces is kept only if it has a word somewhere too" 
     expect joined.fallbacks == []
   }
 }
+
+type Number = Int where 0 <= it < 30
+
+fn full_width(number: Int) -> Text {
+  "{number}".bytes.map(digit => "{"０１２３４５６７８９".char_list()[digit - '0']}").join("")
+}
+
+test "a part's extra token is said to belong elsewhere exactly if the text has it" (
+  steps: Steps,
+  limit: Limit,
+  number: Number,
+  space: Space,
+) {
+  sent = split(source_of(steps), limit)
+  token = "[ZQX{number}]"
+  ending = if sent.shielded.text.contains(token) {
+    "belongs elsewhere in the text"
+  } else {
+    "was never given out"
+  }
+
+  for index, part in sent.parts {
+    if part.text.contains(token) { continue }
+    for extra in [token, "[z{spaces[space]}qx {number}]", "【ＺｑX{full_width(number)}］"] {
+      expect sent.check(index, extra + part.text).problems
+          .map(problem => sent.shielded.describe(problem))
+        == ["the token {extra} at byte 0 of the result {ending}"]
+    }
+  }
+}
