@@ -61,6 +61,7 @@ A loose pair has to open before it closes, but needn't nest.
 - A sentence's end is after all the closers that follow its mark. If the last of them doesn't fit,
   that sentence has no end in this part, and the closers that spill into the next don't end one
   there either.
-- A token that's in no part is treated like another part's: in a reply, it's invented.
+- A token that's in no part is treated like another part's: in a reply, it's invented, and is
+  described as belonging elsewhere in the text.
 - Only joining calls a reply unanswered. Checked alone, a reply that's empty, blank or has no words
   is read like any other, so an empty one has no problems if its part has no tokens.

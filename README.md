@@ -71,7 +71,7 @@ Tokens may move. A token with any other damage is never guessed at: its span is 
 | `:repeated(span, count)` | It came back more than once | The span, each time |
 | `:closer_first(opener, closer)` | A closing tag landed before its opener | Both tags, as they landed |
 | `:crossed(opener, opener)` | Two pairs no longer nest | All four tags, as they landed |
-| `:invented(at, token)` | Its number was never given out | The token, as it came |
+| `:invented(at, token)` | Its number was never given out, or in a part's reply, isn't one of that part's | The token, as it came |
 | `:garbled(at)` | It can't be read, as when it lost a bracket | What remains of it |
 
 A span is a place in the original text, and `shielded.original(span)` is what's there. `at` is a byte offset in the restored text.
@@ -112,7 +112,7 @@ A blank is a space, tab, carriage return or line feed, and a part neither begins
 
 A stretch that has only tokens and blanks isn't a part, and isn't sent.
 
-**`split.check(index, reply)`** restores the reply to `parts[index]` alone, and returns what `restore` does. Spans are places in the whole original, and offsets count in this part's restored text. Only the part's own tokens can be missing or repeated. Any other token is `:invented`, and is left as it came. A pair may open in one part and close in another, and a crossing is reported as it would be if every other part came back untouched. `split.shielded.describe` words the problems.
+**`split.check(index, reply)`** restores the reply to `parts[index]` alone, and returns what `restore` does. Spans are places in the whole original, and offsets count in this part's restored text. Only the part's own tokens can be missing or repeated. Any other token is `:invented`, and is left as it came. A pair may open in one part and close in another, and a crossing is reported as it would be if every other part came back untouched. `split.shielded.describe` words the problems, and says whether an invented token "belongs elsewhere in the text" or "was never given out".
 
 **`split.join(replies)`** takes a reply, or none, for each part, and fails with `WrongReplyCount` otherwise. It returns the whole `text`, and the `fallbacks` in order. A part falls back to its original words if its reply has any problem, and is listed with its `index` and `problems`. It also falls back if its reply is none, empty or all blanks, and then `is_unanswered` is true and there are no problems. The same goes for a reply that has no problems, but has nothing except tokens and spaces, unless its part has nothing else either. No-break, full-width and invisible spaces count. Whatever lies outside the parts is put back exactly.
 

@@ -190,6 +190,9 @@ pub fn Shielded.describe(self, problem: Problem) -> Text {
     :repeated(span, count) => "{@quote(span)} came back {count} times"
     :closer_first(opener, closer) => "{@quote(closer)} came back before {@quote(opener)}"
     :crossed(outer, inner) => "{@quote(outer)} now closes while {@quote(inner)} is open"
+    :invented(at, token) if @tokens.read(token) is :issued(_) => {
+      "the token {token} at byte {at} of the result belongs elsewhere in the text"
+    }
     :invented(at, token) => "the token {token} at byte {at} of the result was never given out"
     :garbled(at) => "the token at byte {at} of the result can't be read"
   }

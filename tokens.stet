@@ -25,7 +25,7 @@ pub type Tokens { key: Text, first: Int, pub readonly start: Size, pub readonly 
 pub type Reading =
   | ordinary      // It isn't a token.
   | issued(Size)  // It's the token with this index, apart from case, width and spaces.
-  | invented      // It has a token's form, but its number was never given out.
+  | invented      // It has a token's form, but none of these tokens has its number.
   | garbled       // It begins as a token does, but can't be read as one.
 
 // Chooses `count` tokens that can't be mistaken for any part of these texts.
