@@ -178,39 +178,36 @@ fn step(source: [u8], at: Size) -> Size {
 pub fn pair_up(tags: [Tag]) -> List<Mark> {
   claim if tags.is_empty() { result.is_empty() }
 
-  var found = List<Mark>(), open = List<Tag>(), open_counts = Map<Text, Int>()
-  var leftovers = List<Tag>()
-  for tag in tags {
+  var found = List<Mark>(), open = List<Size>(), open_counts = Map<Text, Int>()
+  var is_paired = List.filled(tags.size, false)
+  for index, tag in tags {
     if tag.kind == :opening {
-      open.push(tag)
+      open.push(index)
       open_counts.increment(tag.name)
     } else if tag.kind == :closing and open_counts.get(tag.name) is some(count) and count > 0 {
       while open.pop() is some(opener) {
-        open_counts[opener.name] -= 1
-        if opener.name == tag.name {
-          found.push(:pair(opener.span, tag.span))
+        open_counts[tags[opener].name] -= 1
+        if tags[opener].name == tag.name {
+          found.push(:pair(tags[opener].span, tag.span))
+          is_paired[opener] = true
+          is_paired[index] = true
           break
         }
-
-        leftovers.push(opener)
       }
-    } else {
-      leftovers.push(tag)
     }
   }
 
-  leftovers.append(open)
-  leftovers.sort_by_int(tag => tag.span.start)
-  found + pair_loosely(leftovers)
+  found + mark_leftovers(tags, is_paired)
 }
 
-// Gives each closing tag the nearest earlier opening tag of its name that isn't taken, whatever
-// lies between the two. The other tags stand alone.
-fn pair_loosely(tags: [Tag]) -> List<Mark> {
+// Of the tags that aren't paired, each closing tag takes the nearest earlier opening tag of its
+// name that's still free, whatever lies between the two. The rest stand alone.
+fn mark_leftovers(tags: [Tag], is_paired: [Bool]) -> List<Mark> {
   claim if tags.is_empty() { result.is_empty() }
 
   var found = List<Mark>(), open = Map<Text, List<Span>>()
-  for tag in tags {
+  for index, tag in tags {
+    if is_paired[index] { continue }
     edit namesakes = open.get_or_insert(tag.name, [])
     if tag.kind == :opening {
       namesakes.push(tag.span)
