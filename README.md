@@ -120,6 +120,7 @@ Splitting 80 MB into a million parts, checking each and joining them takes about
 
 ## Limits
 - **A sentence's end is a simple guess.** A part can end in the middle of `Dr. Lee`.
+- **A part can begin with the last one's closing quote.** At limit 30, `他说：“你好。”然后走了。` is cut before the `”`.
 - **No space is added between parts.** If `你好。再见了朋友们` is sent in three parts, the replies `"Hello. "`, `"Bye"` and `"all"` join to `Hello. Byeall`.
 - **Only changed case, added spaces and the full-width forms above are repaired.** A token that lost a bracket or a digit isn't restored, even if its span is the only one that's missing.
 - **A space that's added outside a token's brackets is kept,** since the translation may need it. So `[ZQX1] bold [ZQX2]` gives `<b> bold </b>`, with no problems.
@@ -129,6 +130,17 @@ Splitting 80 MB into a million parts, checking each and joining them takes about
 - **Every copy of a repeated token is restored.** A 60 KB reply that repeats the token of a 100 KB span grows to 1 GB, even in `join`, which then discards it. So limit the size of a reply that you don't trust.
 - **A tag's name begins with an ASCII letter.** `:tags` sends `<élève>`, `<Документ>` and `<_id>` as prose. Give `protect` your own marks for those.
 - **Letters without case don't make a word.** A phrase is part of a longer word only where a digit or a letter that has case meets another. So a name is found in Chinese text, which has no spaces, but `שלומי` is also found inside `שלומית`. A symbol never makes a longer word, even if it has case, so `Acme` is found in `AcmeⓇ`.
+- **A soft hyphen ends a word.** `Go` is found in `Go\u{ad}pher`.
+- **A phrase is missed where it touches a code that ends in a letter,** even a protected one. `Acme` isn't found after the terminal color in `\u{1b}[1mAcme`, nor `%d` in `%dMB`.
+- **A phrase has to match byte for byte.** `Acme Cloud` isn't found across a line break or a no-break space, nor `Café` where its accent is written separately.
+- **A large glossary is slow.** 10,000 Russian, Arabic, Hindi or katakana phrases take 4 to 6 seconds for each megabyte. Each call also pays for the whole glossary, so many short texts take far longer than one long one.
+- **Prose that has a tag's form is taken for one,** even over whole paragraphs. `If a<b, stop.\n\nMore.\n\n> quote` is sent as `If a[ZQX1] quote`.
+- **Code in a tag can be sent.** `<button onClick={() => go()}>` is sent as `[ZQX1] go()}>`, and `<a <?php echo $x ?> href="x">` is sent whole. So is Markdown code in double backticks, with the pattern for single ones.
+- **One stray delimiter swaps prose and code from there on.** With the pattern for backticks, ``Don`t run `ls`.`` is sent as ``Don[ZQX1]ls`.``
+- **A delimiter can end inside a tag,** which then has no partner. With `:tags` and `:between("$", "$")`, `5$ <a href="?$top=1">go</a>` is sent as `5[ZQX1]top=1">go[ZQX2]`, and the `</a>` can come back first unreported.
+- **Only `:tags` finds pairs.** With `:between("{%", "%}")`, `{% if a %}x{% endif %}` can come back as `{% endif %}x{% if a %}`. An `<li>` with no closing tag can leave its `<ul>`.
+- **Words can leave their pair.** `<a>Click</a> here` can come back as `<a></a>Cliquez ici`, with no problems.
+- **Markup that the service writes isn't checked.** A reply can add a `<!--` or a `</b>` of its own, with no problems.
 
 ## What's proved
 These rules are about the spans and pairs that you give `protect`. Finding them is only tested, and tags that aren't marked as a pair may come back in any order. A reply is only checked for its tokens, so one that drops your words, or adds markup of its own, can have no problems.
@@ -182,10 +194,10 @@ To see the claims, run `stet prove --list-claims`. The proofs are in proofs/ and
 - That a crossing is still listed when other tokens are missing or repeated.
 - That a reply in any mix of widths has exactly the list of problems that it would in ASCII, at the matching offsets.
 - That no other character turns into a letter of the key, in either width, when its case is changed.
-- Which of the places that fit a part ends at, and that a stretch of only tokens and blanks isn't a part. A slow model of the rules checks both.
+- Which of the places that fit a part ends at, including that it avoids those before an accent, and that a stretch of only tokens and blanks isn't a part. A slow model of the rules checks both.
 - Which problems `check` lists when a part's own tokens are missing, repeated or misplaced, and that `join` lists the same ones.
 - The wording of the failures, the numbers in a `LimitTooSmall` or a `WrongReplyCount`, and `describe`.
-- `find_marks`, including which tags it pairs, loosely or not, that `protect` accepts what it finds, and that it doesn't panic. That goes for keeping comments, scripts and styles whole too. Just two things are proved: there are no pairs without `:tags`, and the shortcuts that keep it fast on unclosed markup never change where a tag, comment, script or style ends.
+- `find_marks`, including which tags it pairs, loosely or not, where a phrase may begin and end, that `protect` accepts what it finds, and that it doesn't panic. That goes for keeping comments, scripts and styles whole too. Just two things are proved: there are no pairs without `:tags`, and the shortcuts that keep it fast on unclosed markup never change where a tag, comment, script or style ends.
 - Speed. test/large.stet runs 80 MB and a reply with four million full-width tokens, and test/many_parts.stet runs a million parts. Both run texts that are built to be slow.
 
 ## What's checked at run time

@@ -1,4 +1,5 @@
 # Reviews
+Both bugs below are fixed. So are the first review's gaps 1 and 2, and the accent in the second's gap 7. The owner has settled the other gaps, and README.md gives them as limits.
 
 ## 2027-01-07, at ee9cea8
 
