@@ -42,5 +42,8 @@ fn main() {
   round_trip("a long run of closers", "<a>".repeat(count) + "x." + "</a>".repeat(count), 14, 1)
   round_trip("long runs of blanks", ("x" + " ".repeat(count)).repeat(10), count / 2, 10)
   round_trip("nowhere to break", "語".repeat(count), 3, count)
+  round_trip("only accents", "\u{301}".repeat(count), 4, count / 2)
+  round_trip("long runs of accents", ("ab" + "\u{301}".repeat(count)).repeat(5), count, 16)
+  round_trip("a part with no words", "<td>\u{a0}</td>".repeat(count), Int.max_value(), 1)
   round_trip("early breaks", ("a. b\nc " + "d".repeat(count)).repeat(5), count, 20)
 }
