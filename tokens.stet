@@ -186,8 +186,6 @@ fn is_all_spacing(piece: Str) -> Bool {
   claim result == is_only_spaces(piece)
 
   for char in piece.chars {
-    invariant is_only_spaces(piece) == is_only_spaces(_rest)
-
     if not is_spacing(char) { return false }
   }
 
