@@ -34,7 +34,7 @@ A loose pair has to open before it closes, but needn't nest.
 
 ## Other rules
 - Marks that overlap are refused and not merged, and so are empty ones, and pairs that don't nest in
-  the original. Spans that only touch are fine, and each gets its own token.
+  the original, unless one is loose. Spans that only touch are fine, and each gets its own token.
 - What remains of a garbled token stays in the text, and its span is reported as missing too. If the
   key itself was misspelled, or lost its bracket and gained a space, the span is only missing.
 - The key avoids my text as it's written, and with its spans cut out. If the outside process rewords
