@@ -33,6 +33,11 @@ test "a phrase isn't cut off from an accent, even if its last character has no c
 
 expect found_in("Acme\u{fe0f}", [:phrase("Acme")]) == ["Acme"]
 
+test "an accent only belongs to the character directly before it" {
+  expect find("1\u{fe0f}\u{20e3}", [:phrase("1")]) == [:single(Span { start: 0, end: 1 })]
+  expect find("1\u{20e3}", [:phrase("1")]) == []
+}
+
 test "a name is found beside a circled or squared sign, but not beside a letter or a digit" {
   acme: List<Pattern> = [:phrase("Acme")]
   expect find(each("AcmeⓇ Cloud", "Acme\u{1f170}\u{fe0f}", "Acme®"), acme)

@@ -62,6 +62,12 @@ test "a line break ends an unquoted value, so the next value is read as quoted" 
   expect sent.text == "[ZQX1]x[ZQX2]"
 }
 
+test "a closing tag that ends in a slash still closes its pair" {
+  restored = shielded("<i>x</i/>", [:pair(span(0, 3), span(4, 9))]).restore("[ZQX2]x[ZQX1]")
+  expect restored.text == "</i/>x<i>"
+  expect restored.problems == [:closer_first(span(0, 3), span(4, 9))]
+}
+
 test "tags that another pattern finds aren't paired" {
   sent = shielded("<b>x</b>", [:single(span(0, 3)), :single(span(4, 8))], [:between("<", ">")])
   restored = sent.restore("[ZQX2]x[ZQX1]")

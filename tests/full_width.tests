@@ -87,6 +87,17 @@ test "nor is the full-width text around a dropped token" {
   expect restored.text == "［ＺＱＸ１］" and restored.problems is [:missing(_)]
 }
 
+test "a token's form in circled characters is prose, and doesn't change the key" {
+  source = "[ⓏⓆⓍ①]<br>"
+  shielded = protect(source)
+  expect shielded.text == "[ⓏⓆⓍ①][ZQX1]"
+  expect shielded.restore(shielded.text) == Restored { text: source, problems: [], repaired: [] }
+
+  restored = shielded.restore("[ZQX1][ZQX1]")
+  expect restored.text == "<br><br>"
+  expect restored.problems == [:repeated(Span { start: 14, end: 18 }, 2)]
+}
+
 // Generated replies are made of these, so that they have whole tokens, remains and prose.
 const fragments = [
   "[ZQX1]", "[ zqx 2]", "[ZQX9]", "[ZQX", "[Z Q", "zQx", "Z", "X", "1]", "0", "[", "]", "(", " ",

@@ -41,6 +41,13 @@ test "a sentence keeps the closers that follow it" {
     == ["[ZQX1]Tap [ZQX2]Save[ZQX3]. 0..19", "Then quit.[ZQX4] 20..34", "[ZQX5]Bye.[ZQX6] 34..45"]
 }
 
+test "a sentence doesn't keep a loose pair's closer" {
+  expect parts("<b><i>Hi</b>.</i> Bye now", 30)
+    == ["[ZQX1][ZQX2]Hi[ZQX3]. 0..13", "[ZQX4] Bye now 13..25"]
+  expect parts("<b><i>Hi</i>.</b> Bye now", 30)
+    == ["[ZQX1][ZQX2]Hi[ZQX3].[ZQX4] 0..17", "Bye now 18..25"]
+}
+
 test "a stretch of only tokens and blanks isn't a part" {
   expect parts(shopping, 16) == ["[ZQX2]Milk[ZQX3] 5..18"]
   expect parts(each("", " <br>\n"), 6) == []
@@ -54,6 +61,14 @@ test "a wide stop needs no blank after it, and a character is never cut" {
 test "a letter isn't cut off from its accent, unless there's no other place" {
   expect parts("สวัสดีครับ", 24) == ["สวัสดีค 0..21", "รับ 21..30"]
   expect texts("สวัสดีครับ", 3) == "สวัสดีครับ".char_list().map(char => "{char}")
+}
+
+test "a part may end before an accent that's inside a span" {
+  source = "abcdefg\u{301}"
+  expect parts(source, 7) == ["abcdef 0..6", "g\u{301} 6..9"]
+
+  sent = shield.protect(source, [:single(span(7, 9))]).split(7)
+  expect sent.parts.map(part => (part.text, part.range)) == [("abcdefg", span(0, 7))]
 }
 
 test "a limit is refused if it's below 1, or a token or a character won't fit" {
@@ -194,6 +209,19 @@ test "a part that has no words needs none in its reply, but a blank one is still
   expect split("<td>\u{a0}</td>", 30).join(["[ZQX1][ZQX2]"])
     == Joined { text: "<td></td>", fallbacks: [] }
   expect split("\u{a0}", 30).join([" "]) == Joined { text: "\u{a0}", fallbacks: [unanswered(0)] }
+}
+
+test "one join can have parts that are unanswered in each way, damaged and kept" {
+  sent = split("<b>A</b>. <b>B</b>. <b>C</b>. <b>D</b>. E.", 14)
+  expect sent.join([none, " ", "[ZQX5][ZQX6]", "[ZQX8][ZQX7]", "Fin."]) == Joined {
+    text: "<b>A</b>. <b>B</b>. <b>C</b>. <b>D</b>. Fin.",
+    fallbacks: [
+      unanswered(0),
+      unanswered(1),
+      unanswered(2),
+      damaged(3, [:closer_first(span(30, 33), span(34, 38))]),
+    ],
+  }
 }
 
 test "the wrong number of replies is refused" {

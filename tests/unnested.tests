@@ -37,6 +37,17 @@ test "it doesn't belong to a later tag, or to one that closes itself" {
   expect shielded("<i/>x</i>").restore("[ZQX2]x[ZQX1]").problems == []
 }
 
+test "a caller's own loose pair may cross another pair, but its closer can't land first" {
+  marks: List<Mark> = [:pair(span(0, 1), span(2, 3)), :loose_pair(span(1, 2), span(3, 4))]
+  sent = shield.protect("abcd", marks)
+  expect sent.text == "[ZQX1][ZQX2][ZQX3][ZQX4]" and sent.restore(sent.text).problems == []
+
+  restored = sent.restore("[ZQX4][ZQX1][ZQX2][ZQX3]")
+  expect restored.text == "dabc"
+  expect restored.problems.map(problem => sent.describe(problem))
+    == [`"d" (bytes 3..4) came back before "b" (bytes 1..2)`]
+}
+
 type Name = a | b | c
 type Kind = opening | closing | self_closing
 type Rank = Int where 0 <= it < 20
