@@ -17,7 +17,7 @@ pub type Split {
 }
   claim marks.are_openers(@openers, @shielded.slots)
   claim @shielded.is_split_into(@parts)
-  claim every part in @parts { is_answer(part.text) }
+  claim every part in @parts { not is_only_blanks(part.text) }
 
 pub data Joined { text: Text, fallbacks: List<Fallback> }
 
@@ -173,27 +173,47 @@ pub fn Split.join(self, replies: [Text?]) -> Joined fails WrongReplyCount {
     invariant fallbacks.map(fallback => fallback.index)
       == in_context.indexes(0, index).filter(earlier => not @keeps(earlier, replies[earlier]))
 
-    if replies[index] is some(reply) and reply.bytes.skip(0, blanks) < reply.size {
-      restored = @check(index, reply)
-      is_sound = restored.problems.is_empty()
-      is_kept = is_sound and not @lost_all_words(part, reply)
-      prove @keeps(index, replies[index]) == is_kept
-      if is_kept {
+    match take @fate_of(index, replies[index]) {
+      :kept(restored) => {
         text.add(@shielded.source[done..part.range.start])
-        text.add(restored.text)
+        text.add(restored)
         done = part.range.end
-      } else {
-        fallbacks.push(Fallback { index, is_unanswered: is_sound, problems: restored.problems })
       }
-    } else {
-      prove not @keeps(index, replies[index])
-      fallbacks.push(Fallback { index, is_unanswered: true, problems: [] })
+      :unanswered => fallbacks.push(Fallback { index, is_unanswered: true, problems: [] })
+      :damaged(found) => fallbacks.push(Fallback { index, is_unanswered: false, problems: found })
     }
   }
 
   text.add(@shielded.source[done..])
   proof joined_is_sound(self, replies, @parts.size)
   Joined { text, fallbacks }
+}
+
+// What becomes of a part when the replies are joined.
+type Fate =
+  | kept(Text)              // Its restored reply takes its place.
+  | unanswered              // Its reply is absent or only blanks, or has lost all the part's words.
+  | damaged(List<Problem>)  // Its reply has these problems.
+
+fn Split.fate_of(self, index: Size, reply: Text?) -> Fate {
+  proved require index < @parts.size
+
+  claim (result is :kept(_)) == @keeps(index, reply)
+  claim (result is :damaged(_)) == @is_damaged(index, reply)
+  claim if result is :damaged(found) { not found.is_empty() }
+  claim if result is :kept(restored) and reply is some(text) {
+    restored == @shielded.restored_form(@shielded.tokens_of(@parts[index]), pieces_of(text))
+  }
+
+  // The order matters. A blank reply isn't blamed for its missing tokens, but any other is, even if
+  // it has no words.
+  text = reply else return :unanswered
+  if text.bytes.skip(0, blanks) == text.size { return :unanswered }
+
+  checked = @check(index, text)
+  if not checked.problems.is_empty() { return :damaged(checked.problems) }
+  if @lost_all_words(@parts[index], text) { return :unanswered }
+  :kept(checked.text)
 }
 
 fn Split.lost_all_words(self, part: Part, reply: Str) -> Bool {
@@ -238,8 +258,8 @@ spec fn Shielded.passes(self, part: Part, reply: [u8]) -> Bool {
   ) and not pieces_of(reply).any(piece => own.is_stray(piece))
 }
 
-spec fn is_answer(reply: Text?) -> Bool {
-  reply is some(text) and any byte in text.bytes { not is_blank(byte) }
+spec fn is_only_blanks(text: [u8]) -> Bool {
+  every byte in text { is_blank(byte) }
 }
 
 spec fn Split.keeps(self, index: Int, reply: Text?) -> Bool {
@@ -248,8 +268,8 @@ spec fn Split.keeps(self, index: Int, reply: Text?) -> Bool {
   require 0 <= index < @parts.size
 
   issued = @shielded.tokens
-  is_answer(reply)
-    and reply is some(text)
+  reply is some(text)
+    and not is_only_blanks(text)
     and @shielded.passes(@parts[index], text)
     and if issued.is_only_tokens_and_spaces(text) {
       issued.is_only_tokens_and_spaces(@parts[index].text)
@@ -268,7 +288,7 @@ spec fn Split.is_explained(self, fallback: Fallback, replies: [Text?]) -> Bool {
 spec fn Split.is_damaged(self, index: Int, reply: Text?) -> Bool {
   require 0 <= index < @parts.size
 
-  is_answer(reply) and reply is some(text) and not @shielded.passes(@parts[index], text)
+  reply is some(text) and not is_only_blanks(text) and not @shielded.passes(@parts[index], text)
 }
 
 // The original, with each kept part swapped for its restored reply.
