@@ -1,4 +1,4 @@
-fn span(start: Int, end: Int) -> Span { Span { start, end } }
+import ./tests/helpers { span }
 
 test "marks may come in any order, and may touch" {
   marks: List<Mark> = [:single(span(3, 4)), :pair(span(0, 3), span(4, 8))]

@@ -1,16 +1,15 @@
 // Tokens that come back in full-width characters, through the calls that a caller makes.
-import shield { Fallback, Joined, Problem, Restored, Shielded, Span }
+import shield { Joined, Problem, Restored }
 import unicode
+import ./helpers { damaged, shielded, span, split }
 
-fn protect(source: Str) -> Shielded { shield.protect(source, shield.find_marks(source, [:tags])) }
-
-const opener = Span { start: 4, end: 7 }
-const closer = Span { start: 11, end: 15 }
+const opener = span(4, 7)
+const closer = span(11, 15)
 
 fn restore(reply: Str) -> Restored {
-  shielded = protect("Run <b>sync</b> now.")
-  expect shielded.text == "Run [ZQX1]sync[ZQX2] now."
-  shielded.restore(reply)
+  sent = shielded("Run <b>sync</b> now.")
+  expect sent.text == "Run [ZQX1]sync[ZQX2] now."
+  sent.restore(reply)
 }
 
 test "full-width brackets are repaired" {
@@ -43,7 +42,7 @@ test "a full-width token counts when order, repeats and nesting are checked" {
   repeated = restore("[ZQX1]【ZQX1】同期[ZQX2]")
   expect repeated.text == "<b><b>同期</b>" and repeated.problems == [:repeated(opener, 2)]
 
-  crossed = protect("<a><b></b></a>").restore("【ZQX1】[ZQX２][ＺQX4][ZQX3］")
+  crossed = shielded("<a><b></b></a>").restore("【ZQX1】[ZQX２][ＺQX4][ZQX3］")
   expect crossed.text == "<a><b></a></b>" and crossed.problems is [:crossed(_, _)]
 }
 
@@ -61,41 +60,39 @@ test "a token that lost its bracket is reported once, and doesn't hide what rema
 }
 
 test "a part's own tokens are repaired, and another part's are invented" {
-  split = protect("Run <b>sync</b> now. Then <i>wait</i>.").split(30)
+  sent = split("Run <b>sync</b> now. Then <i>wait</i>.", 30)
   first = "【ZQX1】同期【ZQX2】。"
   second = "［ＺＱＸ３］待機［ＺＱＸ４］。"
-  expect split.check(0, first)
+  expect sent.check(0, first)
     == Restored { text: "<b>同期</b>。", problems: [], repaired: [opener, closer] }
-  expect split.join([first, second])
-    == Joined { text: "<b>同期</b>。 <i>待機</i>。", fallbacks: [] }
+  expect sent.join([first, second]) == Joined { text: "<b>同期</b>。 <i>待機</i>。", fallbacks: [] }
 
-  joined = split.join(["[ZQX1]同期[ZQX2]。［ＺＱＸ３］", second])
+  joined = sent.join(["[ZQX1]同期[ZQX2]。［ＺＱＸ３］", second])
   expect joined.text == "Run <b>sync</b> now. <i>待機</i>。"
-  expect joined.fallbacks
-    == [Fallback { index: 0, is_unanswered: false, problems: [:invented(16, "［ＺＱＸ３］")] }]
+  expect joined.fallbacks == [damaged(0, [:invented(16, "［ＺＱＸ３］")])]
 }
 
 test "what my own text says in full width is never taken for a token" {
   source = each("［ＺＱＸ１］", "【ZQX1】", "【ｚ Qｘ２]", "ｚｑｘ") + "<br>"
-  shielded = protect(source)
-  expect shielded.text.ends_with("[ZQXV1]")
-  expect shielded.restore(shielded.text) == Restored { text: source, problems: [], repaired: [] }
+  sent = shielded(source)
+  expect sent.text.ends_with("[ZQXV1]")
+  expect sent.restore(sent.text) == Restored { text: source, problems: [], repaired: [] }
 }
 
 test "nor is the full-width text around a dropped token" {
-  restored = protect("［ＺＱ<br>Ｘ１］").restore("［ＺＱＸ１］")
+  restored = shielded("［ＺＱ<br>Ｘ１］").restore("［ＺＱＸ１］")
   expect restored.text == "［ＺＱＸ１］" and restored.problems is [:missing(_)]
 }
 
 test "a token's form in circled characters is prose, and doesn't change the key" {
   source = "[ⓏⓆⓍ①]<br>"
-  shielded = protect(source)
-  expect shielded.text == "[ⓏⓆⓍ①][ZQX1]"
-  expect shielded.restore(shielded.text) == Restored { text: source, problems: [], repaired: [] }
+  sent = shielded(source)
+  expect sent.text == "[ⓏⓆⓍ①][ZQX1]"
+  expect sent.restore(sent.text) == Restored { text: source, problems: [], repaired: [] }
 
-  restored = shielded.restore("[ZQX1][ZQX1]")
+  restored = sent.restore("[ZQX1][ZQX1]")
   expect restored.text == "<br><br>"
-  expect restored.problems == [:repeated(Span { start: 14, end: 18 }, 2)]
+  expect restored.problems == [:repeated(span(14, 18), 2)]
 }
 
 // Generated replies are made of these, so that they have whole tokens, remains and prose.

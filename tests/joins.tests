@@ -1,6 +1,7 @@
 // Damages the replies to a text's parts, and looks at the joined text as its reader would. It uses
 // only what a caller can.
 import shield { Split }
+import ./helpers { split }
 
 type Step = open | close | single | word | stop | space
 type Steps = List<Step> where it.size <= 40
@@ -41,10 +42,6 @@ fn source_of(steps: [Step]) -> Text {
   for name in reverse open { source.add("</t{name}>") }
 
   source
-}
-
-fn split(source: Str, limit: Int) -> Split {
-  shield.protect(source, shield.find_marks(source, [:tags])).split(limit)
 }
 
 // Returns what's between each opening byte and the next closing one.

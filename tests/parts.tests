@@ -1,15 +1,6 @@
 // Examples of sending a text in parts, through the calls that a caller makes.
-import shield { Fallback, Joined, LimitTooSmall, Problem, Restored, Span, Split, WrongReplyCount }
-
-fn span(start: Int, end: Int) -> Span { Span { start, end } }
-
-// Also expects the untouched parts to join to the original, with nothing listed.
-fn split(source: Str, limit: Int) -> Split {
-  sent = shield.protect(source, shield.find_marks(source, [:tags])).split(limit)
-  expect sent.join(sent.parts.map(part => some(part.text)))
-    == Joined { text: source, fallbacks: [] }
-  sent
-}
+import shield { Joined, LimitTooSmall, Problem, Restored, WrongReplyCount }
+import ./helpers { damaged, span, split, unanswered }
 
 // Each part's text, and then its range.
 fn parts(source: Str, limit: Int) -> List<Text> {
@@ -142,12 +133,6 @@ test "a blank reply is checked like any other" {
   expect split(farewell, 15).check(0, " ") == Restored { text: " ", problems: [], repaired: [] }
   expect split(paragraphs, 30).check(1, "").problems == [:missing(span(30, 34))]
 }
-
-fn damaged(index: Size, problems: [Problem]) -> Fallback {
-  Fallback { index, is_unanswered: false, problems }
-}
-
-fn unanswered(index: Size) -> Fallback { Fallback { index, is_unanswered: true, problems: [] } }
 
 const second_step = "Puis [ZQX3]attendez[ZQX4]."
 const half_done = " Run <b>sync</b> now.  Puis <i>attendez</i>.\n"

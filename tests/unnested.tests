@@ -1,9 +1,6 @@
 // Moves the tags of texts whose own tags don't nest. It uses only what a caller can.
-import shield { Fallback, Joined, Mark, Problem, Restored, Shielded, Span }
-
-fn span(start: Int, end: Int) -> Span { Span { start, end } }
-
-fn shielded(source: Str) -> Shielded { shield.protect(source, shield.find_marks(source, [:tags])) }
+import shield { Joined, Mark, Problem, Restored, Span }
+import ./helpers { damaged, shielded, span }
 
 const overlapping = "<b><i>x</b></i>"
 
@@ -19,10 +16,8 @@ test "a leftover closing tag that lands first is reported, in a whole reply or a
   problems: List<Problem> = [:closer_first(span(3, 6), span(11, 15))]
   expect shielded(overlapping).restore(reply)
     == Restored { text: "</i><b><i>x</b>", problems, repaired: [] }
-  expect shielded(overlapping).split(30).join([reply]) == Joined {
-    text: overlapping,
-    fallbacks: [Fallback { index: 0, is_unanswered: false, problems }],
-  }
+  expect shielded(overlapping).split(30).join([reply])
+    == Joined { text: overlapping, fallbacks: [damaged(0, problems)] }
 }
 
 test "a leftover closing tag belongs to the nearest opening tag of its name, in any case" {
