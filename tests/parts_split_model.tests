@@ -147,9 +147,14 @@ test "any text is split as the rules say" (steps: Steps, limit: Limit) {
   expect_model_parts(sample_of(steps), limit)
 }
 
+fn step_for(char: Text) -> Step {
+  :char(chars.find(char) else panic("it isn't one of `chars`"))
+}
+
 test "each character is a stop, a blank or neither, whatever follows it" {
   pick = each(0..chars.size)
-  follows: List<Step> = each([], [:space], [:single], [:open], [:char(9)], [:space, :char(9)])
+  line_feed = step_for("\n")
+  follows: List<Step> = each([], [:space], [:single], [:open], [line_feed], [:space, line_feed])
   closers = List.filled(each(0..3), Step.close)
   head: List<Step> = [:open, :open, :word, :space, :word, :char(pick)]
   sample = sample_of(head + closers + follows + [:word, :space, :word, :word])
@@ -158,7 +163,7 @@ test "each character is a stop, a blank or neither, whatever follows it" {
 
 test "each character is an accent or not, whatever it follows" {
   char = Step.char(each(0..chars.size))
-  follows: List<Step> = each([], [:single], [:space], [:char(3)])
+  follows: List<Step> = each([], [:single], [:space], [step_for("。")])
   sample = sample_of([Step.word, :word, :word] + follows + [char, char, :word])
   for limit in 0..=sample.shielded.text.size { expect_model_parts(sample, limit) }
 }
