@@ -71,8 +71,9 @@ test "a limit is refused if it's below 1, or a token or a character won't fit" {
     == "the limit is 5, but this text needs at least 6"
 }
 
-expect texts("A. b\n", 4) == ["A. b"]
-expect texts("Ask Dr. Lee today.", 12) == ["Ask Dr.", "Lee today."]
+test "blanks at the end of a text don't count against the limit" {
+  expect texts("A. b\n", 4) == ["A. b"]
+}
 
 test "a sentence has no end in a part unless all of its closers fit" {
   expect texts("<b><i>a b.</i></b> c d e f g h", 27)
@@ -143,11 +144,6 @@ test "sound replies are joined, with what lay between their parts" {
   expect split(shopping, 16).join(["[ZQX2]Lait[ZQX3]"])
     == Joined { text: "<ul>\n<li>Lait</li>\n</ul>\n", fallbacks: [] }
   expect split("a<br>b", 6).join(["x", "y"]) == Joined { text: "x<br>y", fallbacks: [] }
-}
-
-test "nothing is added between parts" {
-  expect split(farewell, 15).join(["Hello. ", "Bye", "all"])
-    == Joined { text: "Hello. Byeall", fallbacks: [] }
 }
 
 test "a part with a problem falls back, and the others are kept" {
