@@ -202,6 +202,23 @@ fn Shielded.quote(self, span: Span) -> Text { "\"{@original(span)}\" (bytes {spa
 
 // The claims are written in terms of these definitions.
 
+// The shielded form of the source from offset `at` on, where `index` is the next slot.
+spec fn shielded_from(source: [u8], slots: [Slot], issued: Tokens, index: Int, at: Int) -> [u8] {
+  decreases slots.size - index
+
+  if not is_in_gap(source, slots, index, at) { return [] }
+  if index == slots.size { return source[at..] }
+  span = slots[index].span
+  source[at..span.start]
+    + issued.spelling(index)
+    + shielded_from(source, slots, issued, index + 1, span.end)
+}
+
+// The offset `at` is in the unmarked text that leads up to slot `index`, or that follows the last.
+spec fn is_in_gap(source: [u8], slots: [Slot], index: Int, at: Int) -> Bool {
+  0 <= index <= slots.size and 0 <= at <= gap_end(source, slots, index) <= source.size
+}
+
 // The slot's index for each token among the pieces, in their order.
 spec fn order_in(issued: Tokens, pieces: [[u8]]) -> [Size] {
   claim every index in result { issued.start <= index < issued.end }

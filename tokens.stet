@@ -382,69 +382,3 @@ pub spec fn pieces_of(text: [u8]) -> [[u8]] {
   size = first_piece_size(text)
   [text[..size]] + pieces_of(text[size..])
 }
-
-// So a damaged token can't stand for two spans.
-pub proof fn tokens_differ(tokens: Tokens, a: Size, b: Size) {
-  claim if squeezed_form(tokens.spelling(a)) == squeezed_form(tokens.spelling(b)) { a == b }
-
-  spelling_is_squeezed(tokens, a)
-  spelling_is_squeezed(tokens, b)
-}
-
-// So a token that loses or gains a visible character can't pass for another.
-pub proof fn tokens_have_one_width(tokens: Tokens, a: Size, b: Size) {
-  require a < tokens.end, b < tokens.end
-
-  claim tokens.spelling(a).size == tokens.spelling(b).size
-
-  same_digit_count(tokens.first, tokens.first + a)
-  same_digit_count(tokens.first, tokens.first + b)
-}
-
-pub proof fn spelling_is_squeezed(tokens: Tokens, index: Size) {
-  claim squeezed_form(tokens.spelling(index)) == tokens.spelling(index)
-  claim tokens.is_token(tokens.spelling(index), index)
-
-  plain_has_nothing_foreign(tokens.spelling(index))
-}
-
-proof fn plain_has_nothing_foreign(text: [u8]) {
-  require is_plain_ascii(text)
-
-  claim is_ascii_or_spaces(text)
-}
-
-pub proof fn avoids_every_part(tokens: Tokens, text: [u8], start: Int, end: Int) {
-  require 0 <= start <= end <= text.size, tokens.avoids(text)
-
-  claim tokens.avoids(text[start..end])
-
-  // A form that `end` cuts short starts in the last two bytes, and nothing from there on is
-  // visible.
-  cut = if end == start or text[end - 1] < 128 {
-    end
-  } else if end == start + 1 or text[end - 2] < 128 {
-    end - 1
-  } else {
-    end - 2
-  }
-
-  whole = narrowed(text)
-  part = narrowed(text[start..end])
-  prove part == whole[start..cut] + text[cut..end]
-  prove visible_capitals(part) == visible_capitals(whole[start..cut])
-  prove visible_capitals(whole)
-    == visible_capitals(whole[..start])
-      + visible_capitals(whole[start..cut])
-      + visible_capitals(whole[cut..])
-}
-
-proof fn key_in_any_form(tokens: Tokens, text: [u8], at: Int) {
-  require tokens.has_key_at(text, at)
-
-  claim not tokens.avoids(text)
-
-  whole = narrowed(text)
-  letters_stay_together(text, at, tokens.key)
-  prove visible_capitals(whole) == visible_capitals(whole[..at]) + visible_capitals(whole[at..])
-}

@@ -1,23 +1,6 @@
 // Why restoring an untouched text gives the original.
 part of shield
 
-// The offset `at` is in the unmarked text that leads up to slot `index`, or that follows the last.
-spec fn is_in_gap(source: [u8], slots: [Slot], index: Int, at: Int) -> Bool {
-  0 <= index <= slots.size and 0 <= at <= gap_end(source, slots, index) <= source.size
-}
-
-// The shielded form of the source from offset `at` on, where `index` is the next slot.
-spec fn shielded_from(source: [u8], slots: [Slot], issued: Tokens, index: Int, at: Int) -> [u8] {
-  decreases slots.size - index
-
-  if not is_in_gap(source, slots, index, at) { return [] }
-  if index == slots.size { return source[at..] }
-  span = slots[index].span
-  source[at..span.start]
-    + issued.spelling(index)
-    + shielded_from(source, slots, issued, index + 1, span.end)
-}
-
 // Each piece of an untouched text is either the next token, or unmarked text that has no key in it.
 proof fn next_piece(source: [u8], slots: [Slot], issued: Tokens, index: Int, at: Int) {
   spec rest = shielded_from(source, slots, issued, index, at)
