@@ -97,7 +97,7 @@ pub spec fn indexes(start: Size, end: Size) -> [Size] {
 
 pub spec fn is_part(slots: [Slot], start: Size, end: Size, order: [Size]) -> Bool {
   marks.are_paired(slots)
-    and marks.are_nested(slots)
+    and marks.are_nested_unless_loose(slots)
     and start <= end <= slots.size
     and are_within(order, start, end)
 }

@@ -36,15 +36,20 @@ MarkError is Shown {
   }
 }
 
-// A span that gets a token. If it opens a pair, `closer` is the index of the slot that closes it.
-pub data Slot { span: Span, closer: Size? = none, is_loose: Bool = false }
+// A span that gets a token. Only a pair's opener says anything about the pair, so a closer's slot
+// looks like that of a single span.
+pub data Slot {
+  span: Span,
+  closer: Size? = none,    // If it opens a pair, the index of the slot that closes it.
+  is_loose: Bool = false,  // Whether it opens a loose pair. It's false for that pair's closer.
+}
 
 // Checks the marks, which may be in any order, and returns their spans in the order of the text.
 pub fn arrange(source: Str, marks: [Mark]) -> List<Slot> fails MarkError {
   claim succeeds == are_good(source, marks)
   claim if succeeds { are_whole(result, source) and closers_exist(result) }
   claim if succeeds {
-    are_apart(result, source.size) and are_nested(result) and are_paired(result)
+    are_apart(result, source.size) and are_nested_unless_loose(result) and are_paired(result)
   }
 
   claim if succeeds {
@@ -122,7 +127,7 @@ fn check_spans(source: Str, sorted: [Span]) fails MarkError {
 
 // Pairs that are wrong from the start would be reported as damage, even if nothing touched them.
 fn check_pairs(slots: [Slot]) fails MarkError {
-  claim succeeds == are_nested(slots)
+  claim succeeds == are_nested_unless_loose(slots)
   claim if fails error { is_link_fault(slots, error) }
 
   var extents = List<Extent>()
@@ -191,7 +196,9 @@ pub fn openers_of(slots: [Slot]) -> List<Size?> {
 
 // The marks that have to be accepted.
 pub spec fn are_good(source: [u8], marks: [Mark]) -> Bool {
-  all_fit(source, spans_of(marks)) and none_overlap(spans_of(marks)) and pairs_nest(marks)
+  all_fit(source, spans_of(marks))
+    and none_overlap(spans_of(marks))
+    and pairs_nest_unless_loose(marks)
 }
 
 // The marks do have this fault, in the very spans that it names.
@@ -234,7 +241,7 @@ spec fn is_link_fault(slots: [Slot], error: MarkError) -> Bool {
         slots[a].span == outer
           and slots[a].closer is some(a_end)
           and b < a_end < b_end
-          and must_nest(slots[a], slots[b])
+          and neither_is_loose(slots[a], slots[b])
       }
     }
     else => false
@@ -258,7 +265,7 @@ spec fn none_overlap(spans: [Span]) -> Bool {
 }
 
 // Each pair opens before it closes. Loose ones aside, no other opens inside it and closes outside.
-spec fn pairs_nest(marks: [Mark]) -> Bool {
+spec fn pairs_nest_unless_loose(marks: [Mark]) -> Bool {
   every mark in marks {
     if mark is :pair(opener, closer) {
       opener.start < closer.start and every other in marks {
@@ -363,16 +370,17 @@ pub spec fn are_openers(openers: [Size?], slots: [Slot]) -> Bool {
   }
 }
 
-// The pairs that these two slots open aren't allowed to cross.
-pub spec fn must_nest(a: Slot, b: Slot) -> Bool { not a.is_loose and not b.is_loose }
+// Each slot opens a pair. If neither is loose, the two aren't allowed to cross.
+pub spec fn neither_is_loose(a: Slot, b: Slot) -> Bool { not a.is_loose and not b.is_loose }
 
-pub spec fn are_nested(slots: [Slot]) -> Bool {
+// Each pair opens before it closes, and two pairs only cross if one of them is loose.
+pub spec fn are_nested_unless_loose(slots: [Slot]) -> Bool {
   every inner, slot in slots {
     if slot.closer is some(closer) {
       inner <= closer and every outer in 0..inner {
         not (slots[outer].closer is some(end)
           and inner < end < closer
-          and must_nest(slots[outer], slot))
+          and neither_is_loose(slots[outer], slot))
       }
     }
   }

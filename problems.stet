@@ -107,33 +107,34 @@ fn early_closers(slots: [Slot], order: [Size]) -> List<Problem> {
   found
 }
 
-// Only pairs that came back once and in order take part. Any other has no clear extent, and is
-// reported for that. Loose pairs never take part.
 fn crossed_pairs(slots: [Slot], order: [Size], counts: [Size]) -> List<Problem> {
   proved require fits(slots, order) and is_tally(slots, order, counts)
 
-  claim if has_each_once(slots, order) { result.is_empty() == nests(slots, order) }
+  claim if has_each_once(slots, order) { result.is_empty() == nests_unless_loose(slots, order) }
   claim every problem in result { problem is :crossed(_, _) and is_real(slots, order, problem) }
 
-  extents = whole_pairs(slots, order, counts)
+  extents = whole_non_loose_pairs(slots, order, counts)
   nesting.crossings(extents).map(((a, b)) => {
     Problem.crossed(slots[order[extents[a].from]].span, slots[order[extents[b].from]].span)
   })
 }
 
-fn whole_pairs(slots: [Slot], order: [Size], counts: [Size]) -> List<Extent> {
+// Returns the extents of the pairs that are checked for crossing, which loose ones never are. A
+// pair is whole if it came back once and in order. Any other has no clear extent, and is reported
+// for that.
+fn whole_non_loose_pairs(slots: [Slot], order: [Size], counts: [Size]) -> List<Extent> {
   proved require fits(slots, order) and is_tally(slots, order, counts)
 
   claim nesting.is_in_order(result)
   claim every extent in result {
     0 <= extent.from < extent.to < order.size
-      and is_strict_pair(slots, order, extent.from, extent.to)
+      and is_non_loose_pair(slots, order, extent.from, extent.to)
   }
 
   claim if has_each_once(slots, order) {
     every to in 0..order.size {
       every from in 0..to {
-        if is_strict_pair(slots, order, from, to) { result.has(Extent { from, to }) }
+        if is_non_loose_pair(slots, order, from, to) { result.has(Extent { from, to }) }
       }
     }
   }
@@ -144,13 +145,13 @@ fn whole_pairs(slots: [Slot], order: [Size], counts: [Size]) -> List<Extent> {
     invariant every extent in extents {
       extent.from < at
         and 0 <= extent.from < extent.to < order.size
-        and is_strict_pair(slots, order, extent.from, extent.to)
+        and is_non_loose_pair(slots, order, extent.from, extent.to)
     }
 
     invariant if has_each_once(slots, order) {
       every to in 0..order.size {
         every from in 0..at {
-          if from < to and is_strict_pair(slots, order, from, to) {
+          if from < to and is_non_loose_pair(slots, order, from, to) {
             extents.has(Extent { from, to })
           }
         }
@@ -211,7 +212,7 @@ pub spec fn reports_early_closers(slots: [Slot], order: [Size], problems: [Probl
 
 pub spec fn reports_crossing(slots: [Slot], order: [Size], problems: [Problem]) -> Bool {
   not has_each_once(slots, order)
-    or nests(slots, order)
+    or nests_unless_loose(slots, order)
     or any problem in problems { problem is :crossed(_, _) }
 }
 
@@ -232,8 +233,8 @@ pub spec fn is_real(slots: [Slot], order: [Size], problem: Problem) -> Bool {
     :crossed(outer, inner) => any a in 0..order.size {
       slots[order[a]].span == outer and any b in a + 1..order.size {
         slots[order[b]].span == inner and any c in b + 1..order.size {
-          is_strict_pair(slots, order, a, c)
-            and any d in c + 1..order.size { is_strict_pair(slots, order, b, d) }
+          is_non_loose_pair(slots, order, a, c)
+            and any d in c + 1..order.size { is_non_loose_pair(slots, order, b, d) }
         }
       }
     }
@@ -242,7 +243,7 @@ pub spec fn is_real(slots: [Slot], order: [Size], problem: Problem) -> Bool {
 }
 
 pub spec fn is_sound(slots: [Slot], order: [Size]) -> Bool {
-  has_each_once(slots, order) and opens_first(slots, order) and nests(slots, order)
+  has_each_once(slots, order) and opens_first(slots, order) and nests_unless_loose(slots, order)
 }
 
 // Every index in the order, and every closer, is that of a slot.
@@ -263,7 +264,7 @@ spec fn is_pair(slots: [Slot], order: [Size], opener_at: Int, closer_at: Int) ->
   slots[order[opener_at]].closer == order[closer_at]
 }
 
-spec fn is_strict_pair(slots: [Slot], order: [Size], opener_at: Int, closer_at: Int) -> Bool {
+spec fn is_non_loose_pair(slots: [Slot], order: [Size], opener_at: Int, closer_at: Int) -> Bool {
   is_pair(slots, order, opener_at, closer_at) and not slots[order[opener_at]].is_loose
 }
 
@@ -274,12 +275,12 @@ pub spec fn opens_first(slots: [Slot], order: [Size]) -> Bool {
 }
 
 // No four tokens are in the order <a> <b> </a> </b>, unless one of the two pairs is loose.
-pub spec fn nests(slots: [Slot], order: [Size]) -> Bool {
+pub spec fn nests_unless_loose(slots: [Slot], order: [Size]) -> Bool {
   every d in 0..order.size {
     every c in 0..d {
       every b in 0..c {
         every a in 0..b {
-          not (is_strict_pair(slots, order, a, c) and is_strict_pair(slots, order, b, d))
+          not (is_non_loose_pair(slots, order, a, c) and is_non_loose_pair(slots, order, b, d))
         }
       }
     }

@@ -24,7 +24,7 @@ pub type Problem = problems.Problem
 pub type Shielded { pub readonly text: Text, source: Text, slots: List<Slot>, tokens: Tokens }
   claim @tokens.start == 0 and @tokens.end == @slots.size and @tokens.avoids(@source)
   claim @tokens.avoids(marks.unmarked_form(@source, @slots))
-  claim marks.are_apart(@slots, @source.size) and marks.are_nested(@slots)
+  claim marks.are_apart(@slots, @source.size) and marks.are_nested_unless_loose(@slots)
   claim marks.are_whole(@slots, @source)
     and marks.closers_exist(@slots)
     and marks.are_paired(@slots)

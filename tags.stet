@@ -173,8 +173,11 @@ fn step(source: [u8], at: Size) -> Size {
   start + 2 + (source[start + 1..].find(quote) else return source.size)
 }
 
-// Pairs each closing tag with the nearest open one of its name. Tags that are still open between
-// the two are left over, like <br>, so these pairs always nest.
+// Returns marks that have each tag once: in a pair, in a loose pair or alone.
+//
+// First each closing tag is paired with the nearest open one of its name. Tags that are still open
+// between the two are left over, like <br>, so these pairs always nest. Then the leftovers are
+// marked.
 pub fn pair_up(tags: [Tag]) -> List<Mark> {
   claim if tags.is_empty() { result.is_empty() }
 
@@ -200,8 +203,8 @@ pub fn pair_up(tags: [Tag]) -> List<Mark> {
   found + mark_leftovers(tags, is_paired)
 }
 
-// Of the tags that aren't paired, each closing tag takes the nearest earlier opening tag of its
-// name that's still free, whatever lies between the two. The rest stand alone.
+// Of the tags that are left over, each closing tag makes a loose pair with the nearest earlier
+// opening tag of its name that's still free, whatever lies between the two. The rest stand alone.
 fn mark_leftovers(tags: [Tag], is_paired: [Bool]) -> List<Mark> {
   claim if tags.is_empty() { result.is_empty() }
 

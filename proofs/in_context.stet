@@ -4,13 +4,14 @@
 // the ranks, so it's the same for any list that's in their order.
 part of in_context
 
+// By these ranks, each pair opens before it closes, and two only cross if one of them is loose.
 spec fn nest_by(slots: [Slot], ranks: [Int]) -> Bool {
   ranks.size == slots.size and marks.closers_exist(slots) and every a, outer in slots {
     if outer.closer is some(a_end) {
       ranks[a] <= ranks[a_end] and every b, inner in slots {
         not (inner.closer is some(b_end)
           and ranks[a] < ranks[b] < ranks[a_end] < ranks[b_end]
-          and marks.must_nest(outer, inner))
+          and marks.neither_is_loose(outer, inner))
       }
     }
   }
@@ -292,7 +293,7 @@ proof fn ranks_add_up(
   second: [Int],
   ranks: [Int],
 ) {
-  require marks.are_nested(slots),
+  require marks.are_nested_unless_loose(slots),
     nest_by(slots, first),
     nest_by(slots, second),
     ranks.size == slots.size

@@ -34,10 +34,10 @@ proof fn slots_nest_as_marks_do(slots: [Slot], marks: [Mark]) {
   require has_same_spans(slots, marks), has_same_pairs(slots, marks)
   require is_ascending(slots.map(slot => slot.span))
 
-  claim are_nested(slots) == pairs_nest(marks)
+  claim are_nested_unless_loose(slots) == pairs_nest_unless_loose(marks)
 
-  if are_nested(slots) { nested_slots_mean_nested_marks(slots, marks) }
-  if pairs_nest(marks) { nested_marks_mean_nested_slots(slots, marks) }
+  if are_nested_unless_loose(slots) { nested_slots_mean_nested_marks(slots, marks) }
+  if pairs_nest_unless_loose(marks) { nested_marks_mean_nested_slots(slots, marks) }
 }
 
 spec fn slots_ascend(slots: [Slot]) -> Bool {
@@ -47,9 +47,9 @@ spec fn slots_ascend(slots: [Slot]) -> Bool {
 }
 
 proof fn nested_marks_mean_nested_slots(slots: [Slot], marks: [Mark]) {
-  require has_same_pairs(slots, marks), slots_ascend(slots), pairs_nest(marks)
+  require has_same_pairs(slots, marks), slots_ascend(slots), pairs_nest_unless_loose(marks)
 
-  claim are_nested(slots)
+  claim are_nested_unless_loose(slots)
 
   links_are_marked(slots, marks)
 }
@@ -70,9 +70,11 @@ proof fn links_are_marked(slots: [Slot], marks: [Mark]) {
 
 proof fn nested_slots_mean_nested_marks(slots: [Slot], marks: [Mark]) {
   require has_same_spans(slots, marks), has_same_pairs(slots, marks)
-  require is_ascending(slots.map(slot => slot.span)), slots_ascend(slots), are_nested(slots)
+  require is_ascending(slots.map(slot => slot.span)),
+    slots_ascend(slots),
+    are_nested_unless_loose(slots)
 
-  claim pairs_nest(marks)
+  claim pairs_nest_unless_loose(marks)
 
   prove every at, mark in marks {
     if mark is :pair(opener, closer) | :loose_pair(opener, closer) {

@@ -78,10 +78,10 @@ spec fn is_unmoved(order: [Size]) -> Bool {
 }
 
 proof fn unmoved_is_sound(slots: [Slot], order: [Size]) {
-  require marks.are_nested(slots), is_unmoved(order), order.size == slots.size
+  require marks.are_nested_unless_loose(slots), is_unmoved(order), order.size == slots.size
 
   claim problems.has_each_once(slots, order)
-  claim problems.opens_first(slots, order) and problems.nests(slots, order)
+  claim problems.opens_first(slots, order) and problems.nests_unless_loose(slots, order)
 }
 
 proof fn one_more_piece(

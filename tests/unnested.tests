@@ -11,7 +11,7 @@ test "tags that didn't nest may come back as they were, or nested" {
   expect sent.restore("[ZQX1][ZQX2]x[ZQX4][ZQX3]").problems == []
 }
 
-test "a leftover closing tag that lands first is reported, in a whole reply or a part's" {
+test "a loose pair's closer that lands first is reported, in a whole reply or a part's" {
   reply = "[ZQX4][ZQX1][ZQX2]x[ZQX3]"
   problems: List<Problem> = [:closer_first(span(3, 6), span(11, 15))]
   expect shielded(overlapping).restore(reply)
@@ -54,12 +54,12 @@ data Tag { name: Name, kind: Kind, is_upper: Bool, rank: Rank }
 type Inside = List<Tag> where it.size <= 4
 type After = List<Tag> where it.size <= 3
 
-// Each pair or leftover is the indexes of an opening tag and of the closing tag that belongs to it.
+// A pair, loose or not, is the indexes of an opening tag and of the closing tag that belongs to it.
 data Sample {
   source: Text,
   spans: List<Span>,
   pairs: List<(Int, Int)>,
-  leftovers: List<(Int, Int)>,
+  loose_pairs: List<(Int, Int)>,
 }
 
 // A slow model of which tags belong together, written from the rules' words.
@@ -83,24 +83,24 @@ fn sample_of(tags: [Tag]) -> Sample {
     }
   }
 
-  var leftovers = List<(Int, Int)>()
+  var loose_pairs = List<(Int, Int)>()
   for closer, tag in tags {
     for opener in reverse 0..closer {
-      if (pairs + leftovers).any(((a, b)) => a == opener or b == closer) { continue }
+      if (pairs + loose_pairs).any(((a, b)) => a == opener or b == closer) { continue }
       if tag.kind == :closing and tags[opener].kind == :opening and tags[opener].name == tag.name {
-        leftovers.push((opener, closer))
+        loose_pairs.push((opener, closer))
       }
     }
   }
 
-  Sample { source, spans, pairs, leftovers }
+  Sample { source, spans, pairs, loose_pairs }
 }
 
 fn token(index: Int) -> Text { "[ZQX{index + 1}]" }
 
 // `order` has the index of each of the text's tags, in the order that they landed.
 fn Sample.expect_problems(self, order: [Int], problems: [Problem]) {
-  early = (@pairs + @leftovers)
+  early = (@pairs + @loose_pairs)
     .filter(((opener, closer)) => are_in_order(order, [closer, opener]))
     .map(((opener, closer)) => Problem.closer_first(@spans[opener], @spans[closer]))
   others = problems.filter(problem => problem is not :crossed(_, _))
@@ -140,7 +140,7 @@ fn expect_as_in_model(tags: [Tag], limit: Int) {
     )
   }
 
-  // The parts are the ones that the text would have if the leftover tags were unrelated.
+  // The parts are the ones that the text would have if each loose pair were two single spans.
   unpaired = all.filter(index => not sample.pairs.any(((a, b)) => a == index or b == index))
   marks = sample.pairs.map(((a, b)) => Mark.pair(sample.spans[a], sample.spans[b]))
     + unpaired.map(index => Mark.single(sample.spans[index]))
