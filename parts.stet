@@ -126,10 +126,11 @@ pub fn Split.check(self, index: Int, reply: Str) -> Restored {
     take @shielded.swap_back(@shielded.tokens_of(part), reply)
   misplaced = in_context.audit(@shielded.slots, @openers, part.first_slot, part.end_slot, order)
   proof untouched_part_passes(@shielded, part)
-  proof strays_stay_reported(@shielded, own, pieces, misplaced, strays, [])
+  proof strays_stay_reported(@shielded, own, pieces, misplaced, strays)
   Restored { text, problems: misplaced + strays, repaired }
 }
 
+// Returns the part's own tokens. They read the rest of the text's as invented.
 fn Shielded.tokens_of(self, part: Part) -> Tokens {
   require part.first_slot <= part.end_slot <= @slots.size
 
@@ -267,12 +268,12 @@ spec fn Split.keeps(self, index: Int, reply: Text?) -> Bool {
 
   require 0 <= index < @parts.size
 
-  issued = @shielded.tokens
+  all_tokens = @shielded.tokens
   reply is some(text)
     and not is_only_blanks(text)
     and @shielded.passes(@parts[index], text)
-    and if issued.is_only_tokens_and_spaces(text) {
-      issued.is_only_tokens_and_spaces(@parts[index].text)
+    and if all_tokens.is_only_tokens_and_spaces(text) {
+      all_tokens.is_only_tokens_and_spaces(@parts[index].text)
     }
 }
 

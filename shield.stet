@@ -21,7 +21,12 @@ pub type Problem = problems.Problem
 
 // A text whose marked spans have been swapped for tokens. Send `text` to the outside process, and
 // pass its reply to `restore`.
-pub type Shielded { pub readonly text: Text, source: Text, slots: List<Slot>, tokens: Tokens }
+pub type Shielded {
+  pub readonly text: Text,
+  source: Text,
+  slots: List<Slot>,
+  tokens: Tokens,  // All the text's tokens, one for each slot. `tokens_of` gives just a part's.
+}
   claim @tokens.start == 0 and @tokens.end == @slots.size and @tokens.avoids(@source)
   claim @tokens.avoids(marks.unmarked_form(@source, @slots))
   claim marks.are_apart(@slots, @source.size) and marks.are_nested_unless_loose(@slots)
@@ -58,20 +63,20 @@ pub fn protect(source: Str, marked: [Mark]) -> Shielded fails MarkError {
   slots = marks.arrange(source, marked)
 
   // Where a token is dropped or moved, the text on its two sides meets, and could spell another.
-  issued = Tokens([source, marks.unmarked(source, slots)], slots.size)
+  all_tokens = Tokens([source, marks.unmarked(source, slots)], slots.size)
 
   var text = "", done = 0
   for index, slot in slots {
-    invariant text.bytes + shielded_from(source, slots, issued, index, done)
-      == shielded_from(source, slots, issued, 0, 0)
+    invariant text.bytes + shielded_from(source, slots, all_tokens, index, done)
+      == shielded_from(source, slots, all_tokens, 0, 0)
 
     text.add(source[done..slot.span.start])
-    text.add(issued.spell(index))
+    text.add(all_tokens.spell(index))
     done = slot.span.end
   }
 
   text.add(source[done..])
-  Shielded { text, source, slots, tokens: issued }
+  Shielded { text, source, slots, tokens: all_tokens }
 }
 
 // Puts the spans back in place of their tokens, and reports what's wrong with those.
@@ -108,49 +113,50 @@ pub fn Shielded.restore(self, reply: Str) -> Restored {
   Swapped { text, order, strays, repaired } = take @swap_back(@tokens, reply)
   proof if reply == @text { untouched_is_sound(self) }
   misplaced = problems.audit(@slots, order)
-  proof strays_stay_reported(self, @tokens, pieces, misplaced, strays, [])
+  proof strays_stay_reported(self, @tokens, pieces, misplaced, strays)
   Restored { text, problems: misplaced + strays, repaired }
 }
 
 // A reply whose tokens have been swapped for their spans. `order` has the slot's index for each.
 data Swapped { text: Text, order: List<Size>, strays: List<Problem>, repaired: List<Span> }
 
-// `issued` is the tokens that were sent, which may be just some of the text's.
-fn Shielded.swap_back(self, issued: Tokens, reply: Str) -> Swapped {
+// `own` is the tokens that this reply should have: all the text's for `restore`, and just the
+// part's for `check`. Any other token is reported as invented, and is left as it came.
+fn Shielded.swap_back(self, own: Tokens, reply: Str) -> Swapped {
   spec pieces = pieces_of(reply)
 
-  proved require issued.end <= @slots.size
+  proved require own.end <= @slots.size
 
-  claim result.text == @restored_form(issued, pieces) and result.order == order_in(issued, pieces)
-  claim result.repaired == @repairs_in(issued, pieces)
-  claim @reports_strays(issued, pieces, result.strays)
+  claim result.text == @restored_form(own, pieces) and result.order == order_in(own, pieces)
+  claim result.repaired == @repairs_in(own, pieces)
+  claim @reports_strays(own, pieces, result.strays)
   claim every stray in result.strays { stray is :invented(_, _) | :garbled(_) }
-  claim result.strays.is_empty() == not pieces.any(piece => issued.is_stray(piece))
+  claim result.strays.is_empty() == not pieces.any(piece => own.is_stray(piece))
 
   var text = "", order = List<Size>(), strays = List<Problem>(), repaired = List<Span>()
   var rest = reply
   spec var done: [[u8]] = []
   while not rest.is_empty() {
     invariant done + pieces_of(rest) == pieces
-    invariant text == @restored_form(issued, done) and order == order_in(issued, done)
-    invariant repaired == @repairs_in(issued, done)
-    invariant @reports_strays(issued, done, strays)
+    invariant text == @restored_form(own, done) and order == order_in(own, done)
+    invariant repaired == @repairs_in(own, done)
+    invariant @reports_strays(own, done, strays)
     invariant every stray in strays { stray is :invented(_, _) | :garbled(_) }
-    invariant strays.is_empty() == not done.any(piece => issued.is_stray(piece))
+    invariant strays.is_empty() == not done.any(piece => own.is_stray(piece))
 
     proof tokens.piece_is_whole(rest)
     piece = rest[..piece_size(rest)]
     rest = rest[piece.size..]
-    reading = issued.read(piece)
-    if reading is :issued(index) {
-      proof one_more_piece(self, issued, done, strays, piece, [])
+    reading = own.read(piece)
+    if reading is :own(index) {
+      proof one_more_piece(self, own, done, strays, piece, [])
       span = @slots[index].span
       order.push(index)
-      if piece != issued.spell(index) { repaired.push(span) }
+      if piece != own.spell(index) { repaired.push(span) }
       text.add(@original(span))
     } else {
-      found = strays_in(issued, piece, reading, text.size)
-      proof one_more_piece(self, issued, done, strays, piece, found)
+      found = strays_in(own, piece, reading, text.size)
+      proof one_more_piece(self, own, done, strays, piece, found)
       if not found.is_empty() { strays.append(found) }
       text.add(piece)
     }
@@ -162,21 +168,21 @@ fn Shielded.swap_back(self, issued: Tokens, reply: Str) -> Swapped {
 }
 
 // Returns what's wrong with one piece, which goes at offset `start` of the restored text.
-inline fn strays_in(issued: Tokens, piece: Str, reading: Reading, start: Size) -> List<Problem> {
-  proved require reading == issued.read(piece)
+inline fn strays_in(own: Tokens, piece: Str, reading: Reading, start: Size) -> List<Problem> {
+  proved require reading == own.read(piece)
 
-  claim reports_stray(issued, piece, start, result)
+  claim reports_stray(own, piece, start, result)
   claim every stray in result { stray is :invented(_, _) | :garbled(_) }
-  claim result.is_empty() == not issued.is_stray(piece)
-  claim if issued.avoids(piece) { result.is_empty() }
+  claim result.is_empty() == not own.is_stray(piece)
+  claim if own.avoids(piece) { result.is_empty() }
 
   match reading {
-    :issued(_) => []
+    :own(_) => []
     :invented => [:invented(start, piece)]
     :garbled => {
-      [Problem.garbled(start)] + issued.later_keys(piece).map(at => Problem.garbled(start + at))
+      [Problem.garbled(start)] + own.later_keys(piece).map(at => Problem.garbled(start + at))
     }
-    :ordinary => issued.loose_keys(piece).map(at => Problem.garbled(start + at))
+    :ordinary => own.loose_keys(piece).map(at => Problem.garbled(start + at))
   }
 }
 
@@ -190,7 +196,8 @@ pub fn Shielded.describe(self, problem: Problem) -> Text {
     :repeated(span, count) => "{@quote(span)} came back {count} times"
     :closer_first(opener, closer) => "{@quote(closer)} came back before {@quote(opener)}"
     :crossed(outer, inner) => "{@quote(outer)} now closes while {@quote(inner)} is open"
-    :invented(at, token) if @tokens.read(token) is :issued(_) => {
+    // `check` reports every token but the part's own as invented, even one that the text has.
+    :invented(at, token) if @has_token(token) => {
       "the token {token} at byte {at} of the result belongs elsewhere in the text"
     }
     :invented(at, token) => "the token {token} at byte {at} of the result was never given out"
@@ -198,20 +205,23 @@ pub fn Shielded.describe(self, problem: Problem) -> Text {
   }
 }
 
+// Whether it's one of the whole text's tokens, in any case, width or spacing.
+fn Shielded.has_token(self, token: Str) -> Bool { @tokens.read(token) is :own(_) }
+
 fn Shielded.quote(self, span: Span) -> Text { "\"{@original(span)}\" (bytes {span})" }
 
 // The claims are written in terms of these definitions.
 
 // The shielded form of the source from offset `at` on, where `index` is the next slot.
-spec fn shielded_from(source: [u8], slots: [Slot], issued: Tokens, index: Int, at: Int) -> [u8] {
+spec fn shielded_from(source: [u8], slots: [Slot], own: Tokens, index: Int, at: Int) -> [u8] {
   decreases slots.size - index
 
   if not is_in_gap(source, slots, index, at) { return [] }
   if index == slots.size { return source[at..] }
   span = slots[index].span
   source[at..span.start]
-    + issued.spelling(index)
-    + shielded_from(source, slots, issued, index + 1, span.end)
+    + own.spelling(index)
+    + shielded_from(source, slots, own, index + 1, span.end)
 }
 
 // The offset `at` is in the unmarked text that leads up to slot `index`, or that follows the last.
@@ -220,25 +230,21 @@ spec fn is_in_gap(source: [u8], slots: [Slot], index: Int, at: Int) -> Bool {
 }
 
 // The slot's index for each token among the pieces, in their order.
-spec fn order_in(issued: Tokens, pieces: [[u8]]) -> [Size] {
-  claim every index in result { issued.start <= index < issued.end }
+spec fn order_in(own: Tokens, pieces: [[u8]]) -> [Size] {
+  claim every index in result { own.start <= index < own.end }
 
-  pieces.flat_map(piece => if issued.index_in(piece) is some(index) { [index] } else { [] })
+  pieces.flat_map(piece => if own.index_in(piece) is some(index) { [index] } else { [] })
 }
 
-spec fn Shielded.restored_form(self, issued: Tokens, pieces: [[u8]]) -> [u8] {
-  pieces.flat_map(piece => if issued.index_in(piece) is some(index) {
-    @hidden(index)
-  } else {
-    piece
-  })
+spec fn Shielded.restored_form(self, own: Tokens, pieces: [[u8]]) -> [u8] {
+  pieces.flat_map(piece => if own.index_in(piece) is some(index) { @hidden(index) } else { piece })
 }
 
-spec fn Shielded.repairs_in(self, issued: Tokens, pieces: [[u8]]) -> [Span] {
-  require issued.end <= @slots.size
+spec fn Shielded.repairs_in(self, own: Tokens, pieces: [[u8]]) -> [Span] {
+  require own.end <= @slots.size
 
   pieces.flat_map(piece => {
-    if issued.index_in(piece) is some(index) and piece != issued.spelling(index) {
+    if own.index_in(piece) is some(index) and piece != own.spelling(index) {
       [@slots[index].span]
     } else {
       []
@@ -246,26 +252,26 @@ spec fn Shielded.repairs_in(self, issued: Tokens, pieces: [[u8]]) -> [Span] {
   })
 }
 
-spec fn Shielded.reports_strays(self, issued: Tokens, pieces: [[u8]], found: [Problem]) -> Bool {
+spec fn Shielded.reports_strays(self, own: Tokens, pieces: [[u8]], found: [Problem]) -> Bool {
   every at, piece in pieces {
-    reports_stray(issued, piece, @restored_form(issued, pieces[..at]).size, found)
+    reports_stray(own, piece, @restored_form(own, pieces[..at]).size, found)
   }
 }
 
 // The piece is at offset `start` of the restored text.
-spec fn reports_stray(issued: Tokens, piece: [u8], start: Int, found: [Problem]) -> Bool {
+spec fn reports_stray(own: Tokens, piece: [u8], start: Int, found: [Problem]) -> Bool {
   opaque
 
-  if issued.is_invented(piece) {
+  if own.is_invented(piece) {
     any problem in found {
       problem is :invented(at, token) and at == start and token == piece
     }
-  } else if issued.has_form(piece) {
+  } else if own.has_form(piece) {
     true
   } else {
-    (if issued.starts_as_token(piece) { reports_garbled(found, start) })
+    (if own.starts_as_token(piece) { reports_garbled(found, start) })
       and every at in 0..piece.size {
-        if issued.has_loose_key_at(piece, at) { reports_garbled(found, start + at) }
+        if own.has_loose_key_at(piece, at) { reports_garbled(found, start + at) }
       }
   }
 }

@@ -10,9 +10,10 @@ part proofs/tokens
 import unicode
 import ./widths { form_size, narrow_at, narrow_byte, narrow_code, narrowed }
 
-// The tokens for one text. They're numbered from `first`, which gives every number the same width.
-// So a token that loses or gains a digit never turns into another one. Those that were given out
-// have the indexes `start..end`, which is all of them unless just a part of the text was sent.
+// All of a text's tokens, or just one part's. They have the indexes `start..end`.
+//
+// A text's tokens are numbered from `first`, which gives every number the same width. So a token
+// that loses or gains a digit never turns into another one.
 pub type Tokens { key: Text, first: Int, pub readonly start: Size, pub readonly end: Size }
   claim 1 <= @first <= 1 << 60 and is_key(@key)
   claim is_power_of_ten(@first) and @start <= @end <= 9 * @first

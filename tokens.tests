@@ -48,7 +48,7 @@ test "changed case and added spaces don't hide a token" {
     "[\u{a0}ZQX\u{202f}12\u{3000}]",
     "[ZQX\u{200b}12\u{200f}]",
   )
-  expect Tokens([], 20).read(piece) == :issued(2)
+  expect Tokens([], 20).read(piece) == :own(2)
 }
 
 test "every mix of widths and cases is the same token" {
@@ -58,7 +58,7 @@ test "every mix of widths and cases is the same token" {
     pieces = pieces.flat_map(piece => forms.char_list().map(form => "{piece}{form}"))
   }
 
-  for piece in pieces { expect tokens.read(piece) == :issued(2) }
+  for piece in pieces { expect tokens.read(piece) == :own(2) }
 }
 
 test "a number that wasn't given out is invented" {
@@ -68,7 +68,7 @@ test "a number that wasn't given out is invented" {
 
 test "some of a text's tokens read the others as invented" {
   tokens = Tokens([], 20).only(2, 4)
-  expect tokens.read("[ZQX12]") == :issued(2) and tokens.read("[zqx 13]") == :issued(3)
+  expect tokens.read("[ZQX12]") == :own(2) and tokens.read("[zqx 13]") == :own(3)
   expect tokens.read(each("[ZQX11]", "[ZQX14]")) == :invented
 }
 
@@ -78,7 +78,7 @@ test "a token that loses or gains a digit doesn't turn into another" {
   for index in 0..count {
     token = tokens.spell(index)
     for at in 4..token.size - 1 {
-      expect tokens.read(token[..at] + token[at + 1..]) is not :issued(_)
+      expect tokens.read(token[..at] + token[at + 1..]) is not :own(_)
       expect tokens.read(token[..at + 1] + token[at..]) == :invented
     }
   }

@@ -52,11 +52,11 @@ proof fn part_is_sound(split: Split, index: Int, reply: Text?) {
 // A part that has words is never swapped for only spans and spaces. It stays as it was in the
 // joined text, and it's listed.
 pub proof fn words_are_not_wiped_out(split: Split, replies: [Text?], index: Size) {
-  spec issued = split.shielded.tokens
+  spec all_tokens = split.shielded.tokens
 
   require replies.size == split.parts.size, index < replies.size
-  require not issued.is_only_tokens_and_spaces(split.parts[index].text)
-  require replies[index] is some(reply) and issued.is_only_tokens_and_spaces(reply)
+  require not all_tokens.is_only_tokens_and_spaces(split.parts[index].text)
+  require replies[index] is some(reply) and all_tokens.is_only_tokens_and_spaces(reply)
 
   claim not split.keeps(index, replies[index])
   claim if split.join(replies) returns joined {
@@ -101,51 +101,51 @@ proof fn untouched_through(split: Split, replies: [Text?], count: Int) {
 }
 
 // A stretch of the shielded text is the shielded form of an original that ends where it does.
-proof fn stretch_is_shielded(shielded: Shielded, issued: Tokens, index: Int, at: Int, end: Int) {
+proof fn stretch_is_shielded(shielded: Shielded, own: Tokens, index: Int, at: Int, end: Int) {
   spec source = shielded.source.bytes
   spec slots = shielded.slots
 
-  require issued == shielded.tokens.only(issued.start, issued.end)
-  require is_in_gap(source, slots, index, at), shielded.is_between_spans(issued.end, end)
-  require index <= issued.end, at <= end
-  decreases issued.end - index
+  require own == shielded.tokens.only(own.start, own.end)
+  require is_in_gap(source, slots, index, at), shielded.is_between_spans(own.end, end)
+  require index <= own.end, at <= end
+  decreases own.end - index
 
-  claim is_in_gap(source[..end], slots[..issued.end], index, at)
+  claim is_in_gap(source[..end], slots[..own.end], index, at)
   claim shielded_from(source, slots, shielded.tokens, index, at)
-    == shielded_from(source[..end], slots[..issued.end], issued, index, at)
-      + shielded_from(source, slots, shielded.tokens, issued.end, end)
+    == shielded_from(source[..end], slots[..own.end], own, index, at)
+      + shielded_from(source, slots, shielded.tokens, own.end, end)
 
-  if index < issued.end {
-    stretch_is_shielded(shielded, issued, index + 1, slots[index].span.end, end)
+  if index < own.end {
+    stretch_is_shielded(shielded, own, index + 1, slots[index].span.end, end)
   }
 }
 
 proof fn untouched_part_passes(shielded: Shielded, part: Part) {
-  spec issued = shielded.tokens_of(part)
+  spec own = shielded.tokens_of(part)
   spec pieces = pieces_of(part.text)
 
   require shielded.has_part(part)
 
-  claim shielded.restored_form(issued, pieces) == shielded.original(part.range)
-  claim shielded.repairs_in(issued, pieces).is_empty() and shielded.passes(part, part.text)
+  claim shielded.restored_form(own, pieces) == shielded.original(part.range)
+  claim shielded.repairs_in(own, pieces).is_empty() and shielded.passes(part, part.text)
 
-  stretch_is_shielded(shielded, issued, part.first_slot, part.range.start, part.range.end)
+  stretch_is_shielded(shielded, own, part.first_slot, part.range.start, part.range.end)
   prove part.text.bytes == shielded_from(
     shielded.source.bytes[..part.range.end],
-    shielded.slots[..issued.end],
-    issued,
+    shielded.slots[..own.end],
+    own,
     part.first_slot,
     part.range.start,
   )
   tokens.avoids_every_part(shielded.tokens, shielded.source, 0, part.range.end)
-  untouched_is_read(shielded, issued, part.first_slot, part.range.start, part.range.end)
+  untouched_is_read(shielded, own, part.first_slot, part.range.start, part.range.end)
   unmoved_is_sound(
     shielded.slots,
     in_context.whole_order(
       shielded.slots.size,
       part.first_slot,
       part.end_slot,
-      order_in(issued, pieces),
+      order_in(own, pieces),
     ),
   )
 }

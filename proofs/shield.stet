@@ -2,75 +2,75 @@
 part of shield
 
 // Each piece of an untouched text is either the next token, or unmarked text that has no key in it.
-proof fn next_piece(source: [u8], slots: [Slot], issued: Tokens, index: Int, at: Int) {
-  spec rest = shielded_from(source, slots, issued, index, at)
+proof fn next_piece(source: [u8], slots: [Slot], own: Tokens, index: Int, at: Int) {
+  spec rest = shielded_from(source, slots, own, index, at)
   spec size = tokens.first_piece_size(rest)
 
-  require marks.are_apart(slots, source.size), issued.avoids(source)
+  require marks.are_apart(slots, source.size), own.avoids(source)
   require is_in_gap(source, slots, index, at), rest.size > 0
 
   claim if at == gap_end(source, slots, index) {
     index < slots.size
-      and rest[..size] == issued.spelling(index)
-      and issued.is_token(rest[..size], index)
-      and rest[size..] == shielded_from(source, slots, issued, index + 1, slots[index].span.end)
+      and rest[..size] == own.spelling(index)
+      and own.is_token(rest[..size], index)
+      and rest[size..] == shielded_from(source, slots, own, index + 1, slots[index].span.end)
   } else {
     at + size <= gap_end(source, slots, index)
       and rest[..size] == source[at..at + size]
-      and issued.avoids(rest[..size])
-      and rest[size..] == shielded_from(source, slots, issued, index, at + size)
+      and own.avoids(rest[..size])
+      and rest[size..] == shielded_from(source, slots, own, index, at + size)
   }
 
   end = gap_end(source, slots, index)
   if at == end {
-    after = shielded_from(source, slots, issued, index + 1, slots[index].span.end)
-    prove rest == issued.spelling(index) + after
-    tokens.spelling_is_squeezed(issued, index)
+    after = shielded_from(source, slots, own, index + 1, slots[index].span.end)
+    prove rest == own.spelling(index) + after
+    tokens.spelling_is_squeezed(own, index)
   } else {
-    tokens.avoids_every_part(issued, source, at, at + size)
+    tokens.avoids_every_part(own, source, at, at + size)
   }
 }
 
-// The text runs from offset `at` of the original up to `end`, and has the issued tokens from
+// The text runs from offset `at` of the original up to `end`, and has the tokens of `own` from
 // `index` on.
-proof fn untouched_is_read(shielded: Shielded, issued: Tokens, index: Int, at: Int, end: Int) {
+proof fn untouched_is_read(shielded: Shielded, own: Tokens, index: Int, at: Int, end: Int) {
   spec source = shielded.source.bytes[..end]
-  spec slots = shielded.slots[..issued.end]
-  spec rest = shielded_from(source, slots, issued, index, at)
+  spec slots = shielded.slots[..own.end]
+  spec rest = shielded_from(source, slots, own, index, at)
   spec pieces = pieces_of(rest)
 
-  require 0 <= end <= shielded.source.size, issued.start <= index, issued.end <= shielded.slots.size
-  require marks.are_apart(slots, end), issued.avoids(source), is_in_gap(source, slots, index, at)
+  require 0 <= end <= shielded.source.size, own.start <= index, own.end <= shielded.slots.size
+  require marks.are_apart(slots, end), own.avoids(source), is_in_gap(source, slots, index, at)
   decreases end - at
 
-  claim shielded.restored_form(issued, pieces) == source[at..]
-  claim order_in(issued, pieces) == range_list(index, issued.end)
-  claim shielded.repairs_in(issued, pieces).is_empty()
-  claim not pieces.any(piece => issued.is_stray(piece))
+  claim shielded.restored_form(own, pieces) == source[at..]
+  claim order_in(own, pieces) == range_list(index, own.end)
+  claim shielded.repairs_in(own, pieces).is_empty()
+  claim not pieces.any(piece => own.is_stray(piece))
 
   if rest.size > 0 {
     size = tokens.first_piece_size(rest)
-    next_piece(source, slots, issued, index, at)
+    next_piece(source, slots, own, index, at)
     if at == gap_end(source, slots, index) {
-      untouched_is_read(shielded, issued, index + 1, slots[index].span.end, end)
+      untouched_is_read(shielded, own, index + 1, slots[index].span.end, end)
     } else {
-      tokens.keyless_is_ordinary(issued, rest[..size])
-      untouched_is_read(shielded, issued, index, at + size, end)
+      tokens.keyless_is_ordinary(own, rest[..size])
+      untouched_is_read(shielded, own, index, at + size, end)
     }
   }
 }
 
 proof fn untouched_is_sound(shielded: Shielded) {
-  spec issued = shielded.tokens
+  spec all_tokens = shielded.tokens
   spec pieces = pieces_of(shielded.text)
 
-  claim shielded.restored_form(issued, pieces) == shielded.source
-  claim problems.is_sound(shielded.slots, order_in(issued, pieces))
-  claim shielded.repairs_in(issued, pieces).is_empty()
-  claim not pieces.any(piece => issued.is_stray(piece))
+  claim shielded.restored_form(all_tokens, pieces) == shielded.source
+  claim problems.is_sound(shielded.slots, order_in(all_tokens, pieces))
+  claim shielded.repairs_in(all_tokens, pieces).is_empty()
+  claim not pieces.any(piece => all_tokens.is_stray(piece))
 
-  untouched_is_read(shielded, issued, 0, 0, shielded.source.size)
-  unmoved_is_sound(shielded.slots, order_in(issued, pieces))
+  untouched_is_read(shielded, all_tokens, 0, 0, shielded.source.size)
+  unmoved_is_sound(shielded.slots, order_in(all_tokens, pieces))
 }
 
 spec fn is_unmoved(order: [Size]) -> Bool {
@@ -86,28 +86,27 @@ proof fn unmoved_is_sound(slots: [Slot], order: [Size]) {
 
 proof fn one_more_piece(
   shielded: Shielded,
-  issued: Tokens,
+  own: Tokens,
   done: [[u8]],
   earlier: [Problem],
   piece: [u8],
   found: [Problem],
 ) {
-  spec start = shielded.restored_form(issued, done).size
+  spec start = shielded.restored_form(own, done).size
 
-  require shielded.reports_strays(issued, done, earlier), reports_stray(issued, piece, start, found)
+  require shielded.reports_strays(own, done, earlier), reports_stray(own, piece, start, found)
 
-  claim shielded.reports_strays(issued, done + [piece], earlier + found)
+  claim shielded.reports_strays(own, done + [piece], earlier + found)
 }
 
 proof fn strays_stay_reported(
   shielded: Shielded,
-  issued: Tokens,
+  own: Tokens,
   pieces: [[u8]],
   before: [Problem],
   found: [Problem],
-  after: [Problem],
 ) {
-  require shielded.reports_strays(issued, pieces, found)
+  require shielded.reports_strays(own, pieces, found)
 
-  claim shielded.reports_strays(issued, pieces, before + found + after)
+  claim shielded.reports_strays(own, pieces, before + found)
 }

@@ -167,7 +167,7 @@ spec fn squeezed_code(code: Int) -> [u8] {
   if 0 <= code < 128 { visible_capitals([u8(code)]) } else { [] }
 }
 
-pub proof fn issued_has_form(tokens: Tokens, token: [u8], index: Size) {
+pub proof fn token_has_form(tokens: Tokens, token: [u8], index: Size) {
   require index < tokens.end, tokens.is_token(token, index)
 
   claim tokens.has_form(token)
@@ -191,7 +191,7 @@ pub proof fn keyless_is_ordinary(tokens: Tokens, piece: [u8]) {
 
   claim tokens.index_in(piece) is none and not tokens.is_stray(piece)
 
-  if tokens.index_in(piece) is some(index) { issued_has_form(tokens, piece, index) }
+  if tokens.index_in(piece) is some(index) { token_has_form(tokens, piece, index) }
   prove every at in 0..piece.size { not tokens.has_key_at(piece, at) } by {
     if tokens.has_key_at(piece, at) { key_in_any_form(tokens, piece, at) }
   }

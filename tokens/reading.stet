@@ -2,14 +2,14 @@
 part of tokens
 
 pub type Reading =
-  | ordinary      // It isn't a token.
-  | issued(Size)  // It's the token with this index, apart from case, width and spaces.
-  | invented      // It has a token's form, but none of these tokens has its number.
-  | garbled       // It begins as a token does, but can't be read as one.
+  | ordinary   // It isn't a token.
+  | own(Size)  // It's the one of these tokens with this index, in any case, width or spacing.
+  | invented   // It has a token's form, but none of these tokens has its number.
+  | garbled    // It begins as a token does, but can't be read as one.
 
 pub fn Tokens.read(self, piece: Str) -> Reading {
   // A piece is read as a token exactly if the two differ only in case, width and spaces.
-  claim if result is :issued(index) { @index_in(piece) == index } else { @index_in(piece) is none }
+  claim if result is :own(index) { @index_in(piece) == index } else { @index_in(piece) is none }
   claim (result is :invented) == @is_invented(piece)
   claim (result is :garbled) == (@starts_as_token(piece) and not @has_form(piece))
   claim (result is :ordinary) == not @starts_as_token(piece)
@@ -26,7 +26,7 @@ pub fn Tokens.read(self, piece: Str) -> Reading {
   if numeral[0] == '0' or number < @first + @start or number >= @first + @end { return :invented }
 
   proof one_decimal(numeral)
-  :issued(number - @first)
+  :own(number - @first)
 }
 
 // The claims are written in terms of these definitions.

@@ -11,7 +11,7 @@ pub fn Tokens.has_words(self, text: Str) -> Bool {
 
     proof piece_is_whole(rest)
     piece = rest[..piece_size(rest)]
-    if @read(piece) is not :issued(_) and not is_all_spacing(piece) { return true }
+    if @read(piece) is not :own(_) and not is_all_spacing(piece) { return true }
     rest = rest[piece.size..]
   }
 
