@@ -1,6 +1,9 @@
 // Where a shielded text is cut, so that each stretch of it fits a limit.
 part of shield
 
+// The ordinary gaps between words and lines, which are left unsent where they fall between parts.
+// README.md promises just these four. Any other space is sent like a letter, even the form feed
+// that tags.stet has to accept for HTML's sake.
 const blanks = ascii_set(" \t\r\n")
 
 // A place between two of the shielded text's characters or tokens.

@@ -6,7 +6,7 @@ import ./tags { Reader, Tag }
 
 // A pattern with an empty text in it matches nothing.
 pub type Pattern =
-  | phrase(Text)         // This exact text, unless it's part of a longer word.
+  | phrase(Text)         // This exact text, unless it's in a longer word or cuts off an accent.
   | between(Text, Text)  // From one delimiter through the next of the other, such as ` and `.
   | tags                 // Paired HTML or XML tags, and whole comments, scripts and styles.
 
@@ -92,7 +92,10 @@ fn try_at(source: Str, start: Size, pattern: Pattern, edit reader: Reader) -> At
     :phrase(phrase) => {
       if not source[start..].starts_with(phrase) { return :not_here }
       end = start + phrase.size
-      if is_inside_word(source, start) or is_inside_word(source, end) { return :not_here }
+      if not (can_bound_phrase(source, start) and can_bound_phrase(source, end)) {
+        return :not_here
+      }
+
       :ends_at(end)
     }
     :between(open, close) => {
@@ -104,22 +107,30 @@ fn try_at(source: Str, start: Size, pattern: Pattern, edit reader: Reader) -> At
   }
 }
 
-// An accent that's written as a character of its own counts as part of the one before it.
-fn is_inside_word(source: Str, at: Size) -> Bool {
-  var before = source[..at], after = source[at..]
-  right = after.next_char() else return false
-  var left = before.next_back() else return false
+// Whether a phrase may begin or end at this offset.
+fn can_bound_phrase(source: Str, at: Size) -> Bool {
+  if at == 0 { return true }
+  var after = source[at..]
+  next = after.next_char() else return true
 
-  // Answering here means that a long run of accents is only searched from its end.
-  if is_accent(right) { return true }
+  // A character stays with its accent, even if it's in no word, as with = and U+0338. This rule
+  // comes first so that a long run of accents is only searched from its end.
+  if is_accent(next) { return false }
 
-  while is_accent(left) {
-    decreases before.size
+  not continues_word(source[..at], next)
+}
 
-    left = before.next_back() else return false
+// Whether the text ends in a word that `next` would make longer. Any accents at its end count as
+// the character that they follow.
+fn continues_word(text: Str, next: Char) -> Bool {
+  var rest = text
+  while rest.next_back() is some(last) {
+    decreases rest.size
+
+    if not is_accent(last) { return joins_word(last) and joins_word(next) }
   }
 
-  joins_word(left) and joins_word(right)
+  false
 }
 
 // Letters that have no case don't count. Chinese, Japanese and Thai put no spaces around a name.

@@ -211,14 +211,14 @@ test "a quote inside an unquoted value doesn't begin another" {
   expect found_in("<a href=/find?q='tis>it's</a>", [:tags]) == ["<a href=/find?q='tis>…</a>"]
 }
 
-const html_blanks = [" ", "\t", "\r", "\n", "\u{c}"]
+const html_whitespace = [" ", "\t", "\r", "\n", "\u{c}"]
 
-test "each of HTML's blanks ends a name or an unquoted value, and may follow an =" {
-  blank = each(html_blanks)
-  opener = each("<a{blank}id>", "<a id=top{blank}title='>'>", "<a title={blank}'>'>")
-  expect found_in("{opener}x</a{blank}>", [:tags]) == ["{opener}…</a{blank}>"]
+test "each kind of HTML's whitespace ends a name or an unquoted value, and may follow an =" {
+  space = each(html_whitespace)
+  opener = each("<a{space}id>", "<a id=top{space}title='>'>", "<a title={space}'>'>")
+  expect found_in("{opener}x</a{space}>", [:tags]) == ["{opener}…</a{space}>"]
 
-  script = "<script{blank}>a</script{blank}>"
+  script = "<script{space}>a</script{space}>"
   expect found_in(script, [:tags]) == [script]
 }
 

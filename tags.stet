@@ -4,7 +4,9 @@
 // prose, so a < that isn't closed before the next one is just text.
 import ./marks { Mark, Span }
 
-const blanks = ascii_set(" \t\r\n\u{c}")
+// What HTML allows between the parts of a tag. Unlike the blanks in cuts.stet, it includes the form
+// feed, since browsers end a name or an unquoted value there.
+const html_whitespace = ascii_set(" \t\r\n\u{c}")
 const name_ends = ascii_set(" \t\r\n\u{c}/<>")
 const unquoted_ends = ascii_set(" \t\r\n\u{c}<>")
 
@@ -164,7 +166,7 @@ fn step(source: [u8], at: Size) -> Size {
   claim at < result <= source.size
 
   if source[at] != '=' { return at + 1 }
-  start = source.skip(at + 1, blanks)
+  start = source.skip(at + 1, html_whitespace)
   quote = source.get(start) else return start
   if quote is not '"' | '\'' {
     return start + (source[start..].find_in(unquoted_ends) else return source.size)
