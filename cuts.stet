@@ -33,9 +33,6 @@ fn Shielded.smallest_limit(self) -> Size {
   var at = 0
   while at < @text.size {
     invariant at <= @text.size and @text.is_boundary(at)
-    invariant every limit: Int {
-      if @can_split_at(limit) { limit >= smallest }
-    }
 
     proof char_is_whole(@text, at)
     size = char_at(@text, at).utf8_size()

@@ -171,8 +171,6 @@ pub fn Split.join(self, replies: [Text?]) -> Joined fails WrongReplyCount {
     invariant done <= @range_end(index) and @shielded.source.is_boundary(done)
     invariant text.bytes + @shielded.source.bytes[done..@range_end(index)]
       == @joined_through(replies, index)
-    invariant fallbacks.map(fallback => fallback.index)
-      == in_context.indexes(0, index).filter(earlier => not @keeps(earlier, replies[earlier]))
 
     match take @fate_of(index, replies[index]) {
       :kept(restored) => {

@@ -50,6 +50,8 @@ pub proof fn avoids_every_part(tokens: Tokens, text: [u8], start: Int, end: Int)
   whole = narrowed(text)
   part = narrowed(text[start..end])
   prove part == whole[start..cut] + text[cut..end]
+
+  // So what's visible of the part is one stretch of what's visible of the whole.
   prove visible_capitals(part) == visible_capitals(whole[start..cut])
   prove visible_capitals(whole)
     == visible_capitals(whole[..start])

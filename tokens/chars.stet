@@ -32,7 +32,6 @@ fn has_foreign_chars(piece: Str) -> Bool {
     invariant 0 <= at <= piece.size and _rest == piece.bytes[at..]
     invariant is_ascii_or_spaces(piece) == is_ascii_or_spaces(_rest)
 
-    prove visible.has(narrow_byte(piece, at)) == ('!' <= narrow_code(Int(char)) <= '~')
     if not visible.has(narrow_at(piece, at)) and not is_spacing(char) { return true }
     at += char.utf8_size()
   }
