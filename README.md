@@ -49,7 +49,7 @@ The package checks a reply's tokens, and not its meaning. A reply that drops you
 - A *pair* is an *opener* and a *closer*, such as `<b>` and `</b>`. The text between them is still sent. The opener has to come first, and two pairs mustn't *cross*, as they do in `<b><i></b></i>`. Pairs that don't cross are said to *nest*.
 - A *loose pair* has to open before it closes too, but may cross any other. On this page, "pair" includes loose ones, except where pairs are said to cross or to nest.
 - A *token* stands for one span. It's a key and a number in square brackets. All the numbers in one text have as many digits, so a token that loses a digit can't pass for another.
-- The *key* is the letters in a token. It's `ZQX`, or something longer if your text already has those letters, or would with its spans cut out.
+- The *key* is the letters in a token, which are usually `ZQX`.
 - A *space* is any of Unicode's white space or invisible (default ignorable) characters. That includes line breaks, and no-break, full-width and zero-width spaces.
 - A *blank* is only an ASCII space, tab, carriage return or line feed.
 - A text has *words* if it has anything but tokens and spaces, even a lone `!`.
@@ -77,7 +77,7 @@ The package checks a reply's tokens, and not its meaning. A reply that drops you
 ## Protecting a text
 `protect(source, marks)` swaps each marked span for a token. If you have a parser of your own, you can give it your own marks, in any order: `:single(span)`, `:pair(opener, closer)` or `:loose_pair(opener, closer)`. It fails with a `MarkError` if a span is empty, is out of range, splits a character or overlaps another, or if a pair is reversed or crosses another.
 
-The same text and marks always get the same tokens. So if the reply comes to another process, call `protect` again there.
+If your text already has `ZQX` in any case, spacing or width, or would with its spans cut out, the tokens get a longer key. The same text and marks always get the same tokens. So if the reply comes to another process, call `protect` again there.
 
 ## Restoring a reply
 `shielded.restore(reply)` returns the `text`, its `problems`, and the spans whose tokens were `repaired`. Tokens may move. They're sent in ASCII, and are repaired if they come back in any mix of these forms:
